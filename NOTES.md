@@ -1,0 +1,15 @@
+# Notes
+
+## Open questions about the spec
+- **Which rescue is wanted, when several would work?** The spec doesn't price extra hours. The program asks for the fewest extra minutes, and treats every minute alike: nights, weekends and holidays cost the same, and there's no minimum call-out.
+- **By when must the protocol "still finish"?** The spec gives no deadline. The lab's calendar covers a range of days, and the whole protocol has to lie inside it, since nothing is known of staff or downtime beyond it.
+- **Does a machine run need someone to start or unload it?** The program assumes not. If it does, make that a hands-on step with no wait between it and the run.
+- **Is a night shift worked next to a holiday?** The program takes the safer reading: nobody works at any time on a holiday, and a shift that would begin on one isn't worked at all.
+
+## Rules that must always hold
+1. No bench work is planned for a minute when nobody is there.
+2. No step uses an instrument while it's down, however many extra hours are paid for.
+3. No sample waits a minute less or a minute more than its limits allow, even when the clocks change.
+4. Every start that I'm offered can be finished, and every start that can be finished is offered.
+5. The timetable begins when I chose, and a step is delayed only when no valid timetable has it sooner.
+6. The extra hours that I'm shown do rescue my start, and no fewer minutes would.
