@@ -92,6 +92,62 @@ pub fn Planner.windows(self) -> TimeSet {
   @viable[0]
 }
 
+// Returns the minute at which each step starts, or none if the protocol can't be finished from
+// here.
+pub fn Planner.timetable(self, start: Int) -> List<Int>? {
+  // Every start in a window has a timetable, and no other start does.
+  claim (result is not none) == @windows().has(start)
+  claim if result is some(starts) { is_valid(@steps, @lab, starts) and starts[0] == start }
+
+  // No valid timetable from this start has any step sooner.
+  claim if result is some(starts) {
+    every other: List<Int> {
+      if is_valid(@steps, @lab, other) and other[0] == start { is_never_later(starts, other) }
+    }
+  }
+
+  if @viable[0].first_from(start) != start { return none }
+  prove every other: List<Int> {
+    if is_valid(@steps, @lab, other) {
+      every i in 0..other.size { @viable[i].has(other[i]) }
+    }
+  } by {
+    all_valid_starts_are_viable(self, other)
+  }
+
+  var starts: List<Int> = [start]
+  for at in 1..@steps.size {
+    invariant starts.size == at and starts[0] == start
+    invariant every i in 0..at { @viable[i].has(starts[i]) }
+    invariant every i in 1..at { @steps[i - 1].keeps_wait(starts[i - 1], starts[i]) }
+    invariant every other: List<Int> {
+      if is_valid(@steps, @lab, other) and other[0] == start { is_never_later(starts, other) }
+    }
+
+    // Passing over the starts that aren't viable is what delays a step for a later one's sake.
+    before = @steps[at - 1]
+    ready = starts[at - 1] + before.minutes + before.wait.shortest
+    next = @viable[at].first_from(ready)
+    prove next is not none  // So the panic below can't happen.
+    starts.push(next else panic("a viable start leads to another"))
+  }
+
+  starts
+}
+
+spec fn is_never_later(starts: [Int], other: [Int]) -> Bool {
+  starts.size <= other.size and every i in 0..starts.size { starts[i] <= other[i] }
+}
+
+proof fn all_valid_starts_are_viable(planner: Planner, starts: [Int]) {
+  require is_valid(planner.steps, planner.lab, starts)
+  claim every i in 0..starts.size { planner.viable[i].has(starts[i]) }
+
+  prove every i in 0..starts.size { planner.viable[i].has(starts[i]) } by {
+    valid_starts_are_viable(planner, starts, i)
+  }
+}
+
 proof fn valid_starts_are_viable(planner: Planner, starts: [Int], at: Int) {
   require is_valid(planner.steps, planner.lab, starts) and 0 <= at < starts.size
   claim planner.viable[at].has(starts[at])

@@ -36,3 +36,33 @@ test "the windows are just the starts that have a valid timetable" (world: World
     expect windows.has(start) == not world.valid_timetables(start).is_empty()
   }
 }
+
+test "steps follow one another as soon as they may" {
+  planner = Planner([bench(60, 30, 90), bench(120)], two_days())
+  expect planner.timetable(540) == [540, 630]
+  expect planner.timetable(810) == [810, 900]
+  expect planner.timetable(811) is none
+}
+
+test "an early step is delayed when that's the only way to keep a later one valid" {
+  // The run's product keeps for an hour, so the run has to end no sooner than 08:00 on day two.
+  run = Step { name: "Run", minutes: 600, is_hands_on: false, wait: Wait { longest: 60 } }
+  planner = Planner([bench(30, 0, 480), bench(30, 0, 330), run, bench(30)], two_days())
+  expect planner.timetable(540) == [540, 960, 1320, 1980]
+}
+
+test "each step is as early as in any valid timetable" (world: World) {
+  planner = Planner(world.protocol(), world.lab())
+  for start in -1..=model.calendar_minutes {
+    valid = world.valid_timetables(start)
+    starts = planner.timetable(start) else {
+      expect valid.is_empty()
+      continue
+    }
+
+    expect valid.has(starts)
+    for other in valid {
+      for at, step_start in starts { expect step_start <= other[at] }
+    }
+  }
+}
