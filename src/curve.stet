@@ -1,0 +1,177 @@
+// A cost for each of some minutes, kept as straight pieces. The work depends on the number of
+// pieces and not of minutes, so a long calendar or a long wait costs little.
+import ./time_set { Span, TimeSet }
+
+data Line { base: Int, slope: Int }
+
+spec fn Line.at(self, minute: Int) -> Int { @base + @slope * minute }
+
+fn Line.cost(self, minute: Int) -> Int {
+  claim result == @at(minute)
+
+  @base + @slope * minute
+}
+
+data Piece { span: Span, line: Line }
+
+fn Piece.lies_on(self, line: Line) -> Bool {
+  @line == line or (@span.length() == 1 and @line.cost(@span.start) == line.cost(@span.start))
+}
+
+pub type Curve { pieces: List<Piece> = [] }
+  // The pieces are in order, none is empty, and no two overlap.
+  claim every piece in @pieces { piece.span.start < piece.span.end }
+  claim every j in 0..@pieces.size {
+    every i in 0..j { @pieces[i].span.end <= @pieces[j].span.start }
+  }
+
+spec fn cost_in(pieces: [Piece], minute: Int) -> Int? {
+  last = pieces.last() else return none
+  if last.span.has(minute) {
+    last.line.at(minute)
+  } else {
+    cost_in(pieces[..pieces.size - 1], minute)
+  }
+}
+
+// The cost at this minute, or none if the curve doesn't cover it.
+pub spec fn Curve.at(self, minute: Int) -> Int? { cost_in(@pieces, minute) }
+
+spec fn Curve.ends_by(self, minute: Int) -> Bool {
+  every piece in @pieces { piece.span.end <= minute }
+}
+
+pub fn Curve.empty() -> Curve {
+  claim every minute: Int { result.at(minute) is none }
+
+  Curve {}
+}
+
+// Adds a piece at the end, and joins it to the last one if one line serves for both.
+fn Curve.append(edit self, piece: Piece) {
+  proved require @ends_by(piece.span.start) and piece.span.start <= piece.span.end
+  claim @ends_by(piece.span.end)
+  claim every minute: Int {
+    @at(minute)
+      == if piece.span.has(minute) { piece.line.at(minute) } else { (old self).at(minute) }
+  }
+
+  if piece.span.length() == 0 { return }
+  if edit @pieces.last() is some(last) and last.span.end == piece.span.start {
+    if last.lies_on(piece.line) { last.line = piece.line }
+    if piece.lies_on(last.line) {
+      last.span.end = piece.span.end
+      return
+    }
+  }
+
+  // A single minute is made level, so that a run of them with one cost becomes one piece.
+  level = Line { base: piece.line.cost(piece.span.start), slope: 0 }
+  @pieces.push(if piece.span.length() == 1 { Piece { ..piece, line: level } } else { piece })
+}
+
+// Returns the curve that costs nothing, and covers just the minutes of the set.
+pub fn Curve.free(set: TimeSet) -> Curve {
+  claim every minute: Int {
+    result.at(minute) == if set.has(minute) { some(0) } else { none }
+  }
+
+  Curve { pieces: set.spans.map(span => Piece { span, line: Line { base: 0, slope: 0 } }) }
+}
+
+// Returns the same costs, each this many minutes later.
+pub fn Curve.delayed(self, delay: Int) -> Curve {
+  claim every minute: Int { result.at(minute) == @at(minute - delay) }
+
+  Curve {
+    pieces: @pieces.map(piece => Piece {
+      span: Span { start: piece.span.start + delay, end: piece.span.end + delay },
+      line: Line { base: piece.line.cost(-delay), slope: piece.line.slope },
+    }),
+  }
+}
+
+// Returns the line that the curve follows from the start of `range`, or none if it has a gap there,
+// and the minute at which that stops or the range ends.
+fn Curve.stretch(self, range: Span) -> (Line?, Int) {
+  proved require range.start < range.end
+  claim range.start < result.1 <= range.end
+  claim every minute in range.start..result.1 { @at(minute) == on_line(result.0, minute) }
+
+  position = @pieces.partition_point(piece => piece.span.end <= range.start)
+  piece = @pieces.get(position) else return (none, range.end)
+  if piece.span.start > range.start { return (none, min(piece.span.start, range.end)) }
+  (piece.line, min(piece.span.end, range.end))
+}
+
+spec fn on_line(line: Line?, minute: Int) -> Int? {
+  if line is some(known) { known.at(minute) } else { none }
+}
+
+// Returns a span that has every minute of the curve.
+fn Curve.extent(self) -> Span? {
+  claim every minute: Int {
+    if @at(minute) is not none { result is some(span) and span.has(minute) }
+  }
+
+  Span { start: (try @pieces.first()).span.start, end: (try @pieces.last()).span.end }
+}
+
+// Adds the costs, at the minutes that both curves cover.
+pub fn Curve.plus(self, other: Curve) -> Curve {
+  claim every minute: Int { result.at(minute) == sum_of(@at(minute), other.at(minute)) }
+
+  var sum = Curve {}
+  var rest = @extent() else return sum
+  while rest.start < rest.end {
+    invariant sum.ends_by(rest.start)
+    invariant every minute: Int {
+      sum.at(minute)
+        == if minute < rest.start { sum_of(@at(minute), other.at(minute)) } else { none }
+    }
+
+    (mine, my_end) = @stretch(rest)
+    (theirs, end) = other.stretch(Span { start: rest.start, end: my_end })
+    if mine is some(a) and theirs is some(b) {
+      line = Line { base: a.base + b.base, slope: a.slope + b.slope }
+      sum.append(Piece { span: Span { start: rest.start, end }, line })
+    }
+
+    rest.start = end
+  }
+
+  sum
+}
+
+pub spec fn sum_of(a: Int?, b: Int?) -> Int? {
+  if a is some(x) and b is some(y) { x + y } else { none }
+}
+
+// Returns the first of the cheapest minutes in the range, or none if the curve covers none of it.
+pub fn Curve.cheapest_in(self, range: Span) -> Int? {
+  claim if result is some(best) { range.has(best) and @at(best) is not none }
+  claim every minute in range.start..range.end {
+    if @at(minute) is some(cost) { result is some(best) and is_at_most(@at(best), cost) }
+  }
+
+  var best: Int? = none, least = 0, rest = range
+  while rest.start < rest.end {
+    invariant range.start <= rest.start and rest.end == range.end
+    invariant if best is some(found) { range.has(found) and @at(found) == least }
+    invariant every minute in range.start..rest.start {
+      if @at(minute) is some(cost) { best is not none and least <= cost }
+    }
+
+    (found, end) = @stretch(rest)
+    if found is some(line) {
+      lowest = if line.slope < 0 { end - 1 } else { rest.start }
+      if best is none or line.cost(lowest) < least { (best, least) = (lowest, line.cost(lowest)) }
+    }
+
+    rest.start = end
+  }
+
+  best
+}
+
+pub spec fn is_at_most(cost: Int?, limit: Int) -> Bool { cost is some(known) and known <= limit }
