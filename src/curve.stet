@@ -175,3 +175,98 @@ pub fn Curve.cheapest_in(self, range: Span) -> Int? {
 }
 
 pub spec fn is_at_most(cost: Int?, limit: Int) -> Bool { cost is some(known) and known <= limit }
+
+// Takes the lower cost at each minute that either curve covers.
+fn Curve.lower(self, other: Curve) -> Curve {
+  claim every minute: Int { result.at(minute) == lower_of(@at(minute), other.at(minute)) }
+
+  mine = @extent() else return other
+  theirs = other.extent() else return self
+  var lowest = Curve {}
+  var rest = Span { start: min(mine.start, theirs.start), end: max(mine.end, theirs.end) }
+  while rest.start < rest.end {
+    invariant lowest.ends_by(rest.start)
+    invariant every minute: Int {
+      lowest.at(minute)
+        == if minute < rest.start { lower_of(@at(minute), other.at(minute)) } else { none }
+    }
+
+    (a, my_end) = @stretch(rest)
+    (b, their_end) = other.stretch(Span { start: rest.start, end: my_end })
+    (found, end) = lower_line(a, b, Span { start: rest.start, end: their_end })
+    if found is some(line) {
+      lowest.append(Piece { span: Span { start: rest.start, end }, line })
+    }
+
+    rest.start = end
+  }
+
+  lowest
+}
+
+spec fn lower_of(a: Int?, b: Int?) -> Int? {
+  x = a else return b
+  y = b else return a
+  min(x, y)
+}
+
+// Returns the line that's lower at the start of `range`, and the minute at which the other one
+// passes below it or the range ends.
+fn lower_line(a: Line?, b: Line?, range: Span) -> (Line?, Int) {
+  proved require range.start < range.end
+  claim range.start < result.1 <= range.end
+  claim every minute in range.start..result.1 {
+    on_line(result.0, minute) == lower_of(on_line(a, minute), on_line(b, minute))
+  }
+
+  x = a else return (b, range.end)
+  y = b else return (a, range.end)
+  (low, high) = if x.cost(range.start) <= y.cost(range.start) { (x, y) } else { (y, x) }
+  if low.slope <= high.slope { return (low, range.end) }
+  lead = high.cost(range.start) - low.cost(range.start)
+  last = range.start + lead / (low.slope - high.slope)
+  prove every minute in range.start..last + 1 { low.at(minute) <= high.at(minute) } by {
+    stays_below(low, high, range.start, minute)
+  }
+
+  (low, min(last + 1, range.end))
+}
+
+proof fn stays_below(low: Line, high: Line, start: Int, minute: Int) {
+  require low.slope > high.slope and low.at(start) <= high.at(start)
+  require minute - start <= (high.at(start) - low.at(start)) / (low.slope - high.slope)
+  claim low.at(minute) <= high.at(minute)
+
+  prove (minute - start) * (low.slope - high.slope) <= high.at(start) - low.at(start)
+}
+
+// Gives each minute the lowest cost of those that are from `least` to `most` minutes before it.
+pub fn Curve.best_before(self, least: Int, most: Int) -> Curve {
+  require least <= most
+  claim is_best_before(result, self, least, most)
+
+  // Each pass doubles the number of minutes that have been looked at.
+  var best = @delayed(least), reach = least
+  while reach < most {
+    invariant least <= reach <= most and is_best_before(best, self, least, reach)
+
+    stride = min(reach - least + 1, most - reach)
+    best = best.lower(best.delayed(stride))
+    reach += stride
+  }
+
+  best
+}
+
+pub spec fn is_best_before(best: Curve, costs: Curve, least: Int, most: Int) -> Bool {
+  (every minute: Int {
+    every earlier in minute - most..minute - least + 1 {
+      if costs.at(earlier) is some(cost) { is_at_most(best.at(minute), cost) }
+    }
+  })
+    and every minute: Int {
+      if best.at(minute) is some(cost) {
+        any earlier in minute - most..minute - least + 1 { costs.at(earlier) == cost }
+      }
+    }
+}

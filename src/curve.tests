@@ -60,3 +60,24 @@ test "pieces that lie on one line are joined" {
   rising = [Part { width: 1, line: (0, 3) }, Part { width: 4, line: (1, 1) }]
   expect curve_of(level).pieces.size == 1 and curve_of(rising).pieces.size == 1
 }
+
+test "the lower of two curves follows them where they cross" (a: Parts, b: Parts) {
+  lowest = curve_of(a).lower(curve_of(b))
+  for minute in -1..32 {
+    expect lowest.look_up(minute) == [a, b].filter_map(parts => plain_cost(parts, minute)).min()
+  }
+}
+
+test "each minute gets the best cost of those before it" (parts: Parts, least: Width, more: u8) {
+  slack = Int(more) % 12
+  best = curve_of(parts).best_before(least, least + slack)
+  for minute in 0..50 {
+    costs = List.filled_by(slack + 1, i => minute - least - i).filter_map(t => plain_cost(parts, t))
+    expect best.look_up(minute) == costs.min()
+  }
+}
+
+test "a very long wait adds few pieces" {
+  valley = [Part { width: 4, line: (3, -1) }, Part { width: 4, line: (1, 1) }]
+  expect curve_of(valley).best_before(0, 5_000_000_000).pieces.size == 3
+}
