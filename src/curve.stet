@@ -270,3 +270,68 @@ pub spec fn is_best_before(best: Curve, costs: Curve, least: Int, most: Int) -> 
       }
     }
 }
+
+// For each minute of the range and for its end, counts the earlier ones that aren't in the set.
+fn running_gaps(set: TimeSet, range: Span) -> Curve {
+  require range.start <= range.end
+  claim every minute in range.start..range.end + 1 {
+    result.at(minute) == set.missing(range.start, minute)
+  }
+
+  var counts = Curve {}, from = range.start, count = 0
+  gaps = set.gaps_in(range)
+  for at, gap in gaps.spans {
+    invariant range.start <= from <= range.end and counts.ends_by(from)
+    invariant from == if at == 0 { range.start } else { gaps.spans[at - 1].end }
+    invariant count == set.missing(range.start, from)
+    invariant every minute in range.start..from {
+      counts.at(minute) == set.missing(range.start, minute)
+    }
+
+    prove gaps.has(gap.start) and gaps.has(gap.end - 1)
+    prove every minute in from..gap.start { not gaps.has(minute) }
+    prove every minute in from..gap.start + 1 { set.missing(range.start, minute) == count }
+    prove every minute in gap.start..gap.end { gaps.has(minute) }
+    prove every minute in gap.start..gap.end + 1 {
+      set.missing(range.start, minute) == count + minute - gap.start
+    }
+
+    level = Line { base: count, slope: 0 }
+    rising = Line { base: count - gap.start, slope: 1 }
+    counts.append(Piece { span: Span { start: from, end: gap.start }, line: level })
+    counts.append(Piece { span: gap, line: rising })
+    count += gap.length()
+    from = gap.end
+  }
+
+  prove every minute in from..range.end { not gaps.has(minute) }
+  prove every minute in from..range.end + 1 { set.missing(range.start, minute) == count }
+  rest = Span { start: from, end: range.end + 1 }
+  counts.append(Piece { span: rest, line: Line { base: count, slope: 0 } })
+  counts
+}
+
+fn Curve.negated(self) -> Curve {
+  claim every minute: Int {
+    if @at(minute) is some(cost) { result.at(minute) == -cost } else { result.at(minute) is none }
+  }
+
+  Curve {
+    pieces: @pieces.map(piece => Piece {
+      span: piece.span,
+      line: Line { base: -piece.line.base, slope: -piece.line.slope },
+    }),
+  }
+}
+
+// For each start of a job of this length inside the range, counts its minutes that aren't in the
+// set.
+pub fn Curve.shortfall(set: TimeSet, range: Span, length: Int) -> Curve {
+  require range.start <= range.end and length >= 0
+  claim every start in range.start..range.end - length + 1 {
+    result.at(start) == set.missing(start, start + length)
+  }
+
+  counts = running_gaps(set, range)
+  counts.delayed(-length).plus(counts.negated())
+}

@@ -81,3 +81,16 @@ test "a very long wait adds few pieces" {
   valley = [Part { width: 4, line: (3, -1) }, Part { width: 4, line: (1, 1) }]
   expect curve_of(valley).best_before(0, 5_000_000_000).pieces.size == 3
 }
+
+test "a job's shortfall is its minutes outside the set" (
+  stretches: List<(u8, Width)>,
+  length: Width,
+) {
+  spans = stretches.map(((at, width)) => Span { start: at % 30, end: at % 30 + width })
+  shortfall = Curve.shortfall(TimeSet.of(spans), Span { start: 3, end: 28 }, length)
+  for start in 3..=28 - length {
+    minutes = List.filled_by(length, i => start + i)
+    expect shortfall.look_up(start)
+      == minutes.count(minute => not spans.any(span => span.start <= minute < span.end))
+  }
+}

@@ -141,3 +141,8 @@ pub fn TimeSet.leading_up(self, least: Int, most: Int) -> TimeSet {
 
   TimeSet.of(moved)
 }
+
+// The number of minutes from `start` up to `end` that aren't in the set.
+pub spec fn TimeSet.missing(self, start: Int, end: Int) -> Int {
+  range_list(start, end).count(minute => not @has(minute))
+}
