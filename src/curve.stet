@@ -41,11 +41,7 @@ spec fn Curve.ends_by(self, minute: Int) -> Bool {
   every piece in @pieces { piece.span.end <= minute }
 }
 
-pub fn Curve.empty() -> Curve {
-  claim every minute: Int { result.at(minute) is none }
-
-  Curve {}
-}
+pub fn Curve.is_empty(self) -> Bool { @pieces.is_empty() }
 
 // Adds a piece at the end, and joins it to the last one if one line serves for both.
 fn Curve.append(edit self, piece: Piece) {
@@ -147,11 +143,12 @@ pub spec fn sum_of(a: Int?, b: Int?) -> Int? {
   if a is some(x) and b is some(y) { x + y } else { none }
 }
 
-// Returns the first of the cheapest minutes in the range, or none if the curve covers none of it.
-pub fn Curve.cheapest_in(self, range: Span) -> Int? {
-  claim if result is some(best) { range.has(best) and @at(best) is not none }
+// Returns the first of the cheapest minutes in the range and its cost, or none if the curve covers
+// none of the range.
+pub fn Curve.cheapest_in(self, range: Span) -> (Int, Int)? {
+  claim if result is some((best, least)) { range.has(best) and @at(best) == least }
   claim every minute in range.start..range.end {
-    if @at(minute) is some(cost) { result is some(best) and is_at_most(@at(best), cost) }
+    if @at(minute) is some(cost) { result is some((_, least)) and least <= cost }
   }
 
   var best: Int? = none, least = 0, rest = range
@@ -171,7 +168,7 @@ pub fn Curve.cheapest_in(self, range: Span) -> Int? {
     rest.start = end
   }
 
-  best
+  (try best, least)
 }
 
 pub spec fn is_at_most(cost: Int?, limit: Int) -> Bool { cost is some(known) and known <= limit }

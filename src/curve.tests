@@ -52,7 +52,7 @@ test "the first of the cheapest minutes is chosen" (parts: Parts, start: Width, 
   minutes = List.filled_by(width * 3, i => start + i)
   priced = minutes.filter_map(minute => plain_cost(parts, minute).map(cost => (cost, minute)))
   expect curve_of(parts).cheapest_in(Span { start, end: start + width * 3 })
-    == priced.min().map(pair => pair.1)
+    == priced.min().map(((cost, minute)) => (minute, cost))
 }
 
 test "pieces that lie on one line are joined" {

@@ -66,3 +66,16 @@ pub spec fn is_valid(steps: [Step], lab: Lab, starts: [Int]) -> Bool {
   is_possible(steps, lab, starts)
     and every i in 0..steps.size { lab.is_staffed_for(steps[i], starts[i]) }
 }
+
+pub spec fn Lab.unstaffed_minutes(self, step: Step, start: Int) -> Int {
+  if step.is_hands_on { @staffed.missing(start, start + step.minutes) } else { 0 }
+}
+
+// The extra minutes that have to be paid for, to do the first `count` steps at these starts.
+pub spec fn paid_minutes(steps: [Step], lab: Lab, starts: [Int], count: Int) -> Int {
+  require count <= steps.size and count <= starts.size
+
+  if count <= 0 { return 0 }
+  paid_minutes(steps, lab, starts, count - 1)
+    + lab.unstaffed_minutes(steps[count - 1], starts[count - 1])
+}
