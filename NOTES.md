@@ -13,3 +13,7 @@
 4. Every start that I'm offered can be finished, and every start that can be finished is offered.
 5. The timetable begins when I chose, and a step is delayed only when no valid timetable has it sooner.
 6. The extra hours that I'm shown do rescue my start, and no fewer minutes would.
+
+## Other rules
+- A shift's edge that the clocks skip falls at the moment they jump, and one that they repeat falls at its first occurrence.
+- A time that isn't on a whole minute of UTC is refused, and so are days on which the zone's offset had seconds in it, as some did before 1973.

@@ -1,0 +1,59 @@
+// Converts between what the lab's clock shows and real minutes, which differ when the clocks
+// change.
+import time { Date, TimeOfDay }
+import tzdata
+import zone { LocalTime, Zone }
+import ./protocol { Minute }
+
+pub const day_minutes = 24 * 60
+
+// Minutes after midnight on the clock's face, from 00:00 to 24:00.
+pub type ClockTime = Int where 0 <= it <= day_minutes
+
+pub table TimeError | message: Str {
+  malformed         | "must be a date and a time, such as 2027-03-22T09:00"
+  skipped           | "doesn't exist, because the clocks go forward over it"
+  ambiguous         | "happens twice, because the clocks go back, so add its offset, such as +01:00"
+  partial           | "isn't on a whole minute of UTC"
+  out_of_range      | "is too near the year 0 or the year 10000"
+}
+
+pub type WallClock { zone: Zone }
+
+// Takes an IANA name, such as Europe/Berlin.
+pub fn WallClock.in_zone(name: Str) -> WallClock? { WallClock { zone: try tzdata.load(name) } }
+
+fn whole_minute(moment: Moment) -> Minute {
+  if moment.micros() % 60_000_000 != 0 { fail TimeError.partial }
+  moment.seconds() / 60
+}
+
+// Reads a local time, or one with an offset. It never guesses which of two moments was meant.
+pub fn WallClock.parse(self, text: Str) -> Minute {
+  // A bare date is refused, since it might mean either end of that day.
+  if not text.has(':') { fail TimeError.malformed }
+  parsed = zone.parse_iso8601(text) else fail TimeError.malformed
+  match parsed.moment_in(@zone) {
+    :unique(moment) => whole_minute(moment)
+    :ambiguous(_, _) => fail TimeError.ambiguous
+    :skipped(_, _) => fail TimeError.skipped
+  }
+}
+
+// Returns the first minute at which the clock has reached this time on this date. A shift's edge
+// has to fall somewhere on every day, and this way shifts that meet on the clock always meet.
+pub fn WallClock.first_reaching(self, date: Date, clock_time: ClockTime) -> Minute {
+  midnight = LocalTime { date, time: TimeOfDay { hour: 0, minute: 0, second: 0, ms: 0 } }
+  shown = midnight.plus(1m * clock_time) else fail TimeError.out_of_range
+  whole_minute(match @zone.to_moment(shown) {
+    :unique(moment) | :ambiguous(moment, _) => moment
+    :skipped(earlier, _) => @zone.next_change(earlier) else panic("a skip is a change of offset")
+  })
+}
+
+// Writes a time such as "Mon 2027-03-22 09:00", with its offset if the clock shows it twice.
+pub fn WallClock.show(self, minute: Minute) -> Text {
+  moment = Moment.from_seconds(minute * 60)
+  is_repeated = @zone.to_moment(@zone.to_local(moment)) is :ambiguous(_, _)
+  @zone.format(if is_repeated { "%a %F %H:%M%:z" } else { "%a %F %H:%M" }, moment)
+}

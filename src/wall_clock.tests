@@ -1,0 +1,39 @@
+// In 2027, Berlin's clocks go forward at 02:00 on 28 March, and back at 03:00 on 31 October.
+fn berlin() -> WallClock {
+  WallClock.in_zone("Europe/Berlin") else panic("no such zone")
+}
+
+fn date(text: Str) -> Date { Date.parse(text) else panic("not a date") }
+
+test "minutes are real ones across a change of the clocks" {
+  clock = berlin()
+  expect clock.parse("1970-01-01T01:05") == 5
+  expect clock.parse("2027-03-28T09:00") - clock.parse("2027-03-27 09:00") == 23 * 60
+  expect clock.parse("2027-10-31T09:00") - clock.parse("2027-10-30T09:00") == 25 * 60
+  expect clock.parse("2027-10-31T02:30+01:00") - clock.parse("2027-10-31T02:30+02:00") == 60
+}
+
+test "a time that isn't one exact minute is refused" {
+  clock = berlin()
+  expect clock.parse("2027-03-28T02:30") fails :skipped
+  expect clock.parse("2027-10-31T02:30") fails :ambiguous
+  expect clock.parse("2027-03-22T09:00:30") fails :partial
+  expect clock.parse(each("2027-03-22", "09:00", "2027-02-29T09:00", "")) fails :malformed
+  expect WallClock.in_zone("Europe/Atlantis") is none
+}
+
+test "a shift's edge falls where the clock first reaches it" {
+  clock = berlin()
+  expect clock.first_reaching(date("2027-03-28"), 150) == clock.parse("2027-03-28T03:00")
+  expect clock.first_reaching(date("2027-03-28"), 120) == clock.parse("2027-03-28T03:00")
+  expect clock.first_reaching(date("2027-10-31"), 150) == clock.parse("2027-10-31T02:30+02:00")
+  expect clock.first_reaching(date("2027-10-31"), 1440) == clock.parse("2027-11-01T00:00")
+  expect clock.first_reaching(date("9999-12-31"), 1440) fails :out_of_range
+}
+
+test "a time that's shown reads back as the same minute" {
+  clock = berlin()
+  expect clock.show(clock.parse("2027-03-22T09:00")) == "Mon 2027-03-22 09:00"
+  midnight = clock.parse(each("2027-03-28T00:00", "2027-10-31T00:00"))
+  for minute in midnight..midnight + 300 { expect clock.parse(clock.show(minute)[4..]) == minute }
+}
