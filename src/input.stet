@@ -1,0 +1,137 @@
+// Reads the protocol's file and the lab's. An unknown name in either is refused, so that a
+// misspelled limit or holiday can't go unnoticed.
+import json { Json }
+import time { Date, TimeOfDay }
+import ./calendar { Calendar, Shift, Weekday }
+import ./protocol { Lab, Length, Step, Wait }
+import ./time_set { Span, TimeSet }
+import ./wall_clock { ClockTime, WallClock, day_minutes }
+
+// The message says where in the file the mistake is.
+pub data Invalid { message: Text }
+
+fn invalid(place: Str, reason: Str) -> Invalid { Invalid { message: "\"{place}\": {reason}" } }
+
+data ProtocolFile is Json { steps: List<StepEntry> }
+
+data StepEntry is Json {
+  name: Text,
+  takes: Text,
+  hands_on: Bool,
+  instrument: Text?,
+  wait: WaitEntry?,
+}
+
+// Both limits are required, since a sample would be lost to a wrong guess at either.
+data WaitEntry is Json { shortest: Text, longest: Text }
+
+fn read_length(text: Str, place: Str) -> Length {
+  duration = time.parse_duration(text)
+    else fail invalid(place, "must be a length of time, such as 45m, 1h30m or 2d")
+  if duration.micros() % 60_000_000 != 0 { fail invalid(place, "must be whole minutes") }
+  Length.of(duration.seconds() / 60) else fail invalid(place, "must be from 0m to 10,000 years")
+}
+
+fn WaitEntry.read(self, place: Str) -> Wait {
+  shortest = read_length(@shortest, "{place}.shortest")
+  if @longest == "unlimited" { return Wait { shortest, longest: none } }
+  longest = read_length(@longest, "{place}.longest")
+  if longest < shortest {
+    fail invalid(place, "the longest wait is less than the shortest")
+  }
+
+  Wait { shortest, longest }
+}
+
+pub fn read_protocol(bytes: [u8]) -> List<Step> {
+  file = json.decode_strict<ProtocolFile>(bytes) catch e { fail Invalid { message: "{e}" } }
+  var steps = List<Step>()
+  for at, entry in file.steps {
+    minutes = read_length(entry.takes, "steps[{at}].takes")
+    if minutes == 0 {
+      fail invalid("steps[{at}].takes", "must be at least a minute")
+    }
+
+    steps.push(Step {
+      name: entry.name,
+      minutes,
+      is_hands_on: entry.hands_on,
+      instrument: entry.instrument,
+      wait: if entry.wait is some(wait) { wait.read("steps[{at}].wait") } else { Wait {} },
+    })
+  }
+
+  steps
+}
+
+data LabFile is Json {
+  time_zone: Text,
+  first_day: Date,
+  last_day: Date,
+  staff_hours: List<ShiftEntry>,
+  holidays: List<Date> = [],
+  extra_hours: List<SpanEntry> = [],
+  downtime: Map<Text, List<SpanEntry>> = Map(),
+}
+
+data ShiftEntry is Json { days: List<Weekday>, from: Text, to: Text }
+data SpanEntry is Json { from: Text, to: Text }
+
+fn read_clock_time(text: Str, place: Str) -> ClockTime {
+  if text == "24:00" { return day_minutes }
+  if TimeOfDay.parse(text) is some(shown) and shown.second == 0 and shown.ms == 0 {
+    return shown.hour * 60 + shown.minute
+  }
+
+  fail invalid(place, "must be a time from 00:00 to 24:00")
+}
+
+fn ShiftEntry.read(self, place: Str) -> Shift {
+  (from, to) = (read_clock_time(@from, "{place}.from"), read_clock_time(@to, "{place}.to"))
+  if from == day_minutes { fail invalid("{place}.from", "must be before 24:00") }
+  if from == to {
+    fail invalid(place, "begins as it ends. A whole day is 00:00 to 24:00")
+  }
+
+  Shift { days: @days, from, to }
+}
+
+fn read_spans(entries: [SpanEntry], clock: WallClock, place: Str) -> List<Span> {
+  var spans = List<Span>()
+  for at, entry in entries {
+    start = clock.parse(entry.from) catch e { fail invalid("{place}[{at}].from", e.message) }
+    end = clock.parse(entry.to) catch e { fail invalid("{place}[{at}].to", e.message) }
+    if end <= start { fail invalid("{place}[{at}]", "must end after it begins") }
+    spans.push(Span { start, end })
+  }
+
+  spans
+}
+
+pub fn read_lab(bytes: [u8]) -> (Lab, WallClock) {
+  file = json.decode_strict<LabFile>(bytes) catch e { fail Invalid { message: "{e}" } }
+  clock = WallClock.in_zone(file.time_zone)
+    else fail invalid("time_zone", "must be the name of a zone, such as Europe/Berlin or UTC")
+  if file.last_day.is_before(file.first_day) { fail invalid("last_day", "is before first_day") }
+
+  var shifts = List<Shift>(), downtime = Map<Text, TimeSet>()
+  for at, entry in file.staff_hours { shifts.push(entry.read("staff_hours[{at}]")) }
+  for instrument, entries in file.downtime {
+    downtime[instrument] = TimeSet.of(read_spans(entries, clock, "downtime.{instrument}"))
+  }
+
+  calendar = Calendar {
+    first_day: file.first_day,
+    last_day: file.last_day,
+    shifts,
+    holidays: file.holidays,
+    extra_hours: read_spans(file.extra_hours, clock, "extra_hours"),
+    downtime,
+  }
+
+  lab = calendar.lab(clock) catch e {
+    fail Invalid { message: "a day of the calendar {e.message}" }
+  }
+
+  (lab, clock)
+}
