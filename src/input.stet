@@ -44,7 +44,10 @@ fn WaitEntry.read(self, place: Str) -> Wait {
 }
 
 pub fn read_protocol(bytes: [u8]) -> List<Step> {
-  file = json.decode_strict<ProtocolFile>(bytes) catch e { fail Invalid { message: "{e}" } }
+  file = json.decode_strict<ProtocolFile>(bytes) catch e {
+    fail Invalid { message: e.public_message() }
+  }
+
   var steps = List<Step>()
   for at, entry in file.steps {
     minutes = read_length(entry.takes, "steps[{at}].takes")
@@ -109,7 +112,7 @@ fn read_spans(entries: [SpanEntry], clock: WallClock, place: Str) -> List<Span> 
 }
 
 pub fn read_lab(bytes: [u8]) -> (Lab, WallClock) {
-  file = json.decode_strict<LabFile>(bytes) catch e { fail Invalid { message: "{e}" } }
+  file = json.decode_strict<LabFile>(bytes) catch e { fail Invalid { message: e.public_message() } }
   clock = WallClock.in_zone(file.time_zone)
     else fail invalid("time_zone", "must be the name of a zone, such as Europe/Berlin or UTC")
   if file.last_day.is_before(file.first_day) { fail invalid("last_day", "is before first_day") }

@@ -69,7 +69,7 @@ test "a mistake in a lab is named with its place" {
   expect lab_error(`"09:00"`, `"24:00"`) == `"staff_hours[0].from": must be before 24:00`
   expect lab_error("T02:00", "T01:00") == `"downtime.cycler[0]": must end after it begins`
   expect lab_error("T08:30", "").starts_with(`"extra_hours[0].from": must be a date and a time`)
-  expect lab_error("holidays", "holiday").contains("holiday")
+  expect lab_error("holidays", "closed").contains("closed")
   expect lab_error("UTC", "Africa/Monrovia").ends_with("isn't on a whole minute of UTC")
   expect lab_error(`"1970-01-02",`, `"9999-12-31",`)
     == "a day of the calendar is too near the year 0 or the year 10000"
