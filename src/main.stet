@@ -6,11 +6,13 @@ import system
 import ./input
 import ./planner { Planner, ProtocolError }
 import ./report
+import ./rescue
 import ./wall_clock { WallClock }
 
 // Finds when a lab protocol can start.
 type Command =
-  | windows(protocol: cli.File, lab: cli.File)  // list every window in which it can start
+  | windows(protocol: cli.File, lab: cli.File)                 // list the start windows
+  | timetable(protocol: cli.File, lab: cli.File, start: Text)  // plan or rescue a start
 
 Command is cli.Cli
 
@@ -47,11 +49,38 @@ fn list_windows(plan: Planner, clock: WallClock) -> Answer {
   Answer { text: report.windows(starts, clock), is_workable: not starts.spans.is_empty() }
 }
 
+fn read_start(text: Str, plan: Planner, clock: WallClock) -> Int {
+  start = clock.parse(text) catch e { fail Mistake { message: "the start {e.message}" } }
+  if not (plan.lab.start <= start < plan.lab.end) {
+    fail Mistake { message: "the start is outside the days that the lab's calendar covers" }
+  }
+
+  start
+}
+
+fn plan_start(plan: Planner, start: Int, clock: WallClock) -> Answer {
+  if plan.timetable(start) is some(starts) {
+    return Answer { text: report.timetable(plan.steps, starts, clock), is_workable: true }
+  }
+
+  verdict = match rescue.find(plan, start) {
+    :rescued(found) => report.rescued(plan.steps, found, clock)
+    :blocked(at) => report.blocked(plan.steps[at], at)
+  }
+
+  alternative = report.next_start(plan.windows().first_from(start), clock)
+  Answer { text: "{verdict}\n{alternative}", is_workable: false }
+}
+
 fn run(command: Command) -> Answer {
   match command {
     :windows(protocol_file, lab_file) => {
       (plan, clock) = load(protocol_file, lab_file)
       list_windows(plan, clock)
+    }
+    :timetable(protocol_file, lab_file, start) => {
+      (plan, clock) = load(protocol_file, lab_file)
+      plan_start(plan, read_start(start, plan, clock), clock)
     }
   }
 }

@@ -62,3 +62,87 @@ test "a mistake names its file, and exits with 2" with scenarios {
       == refusal("open: the last step has a wait, so add the step that it waits for")
   })
 }
+
+test "steps are delayed so that loading comes just as the sequencer is back" with scenarios {
+  expected = """
+    Step            Needs             Start                 End                   Then wait
+    Extract DNA     staff             Tue 2027-03-30 09:00  Tue 2027-03-30 11:00  4h45m
+    Set up capture  staff             Tue 2027-03-30 15:45  Tue 2027-03-30 16:30  0m
+    Hybridize       cycler            Tue 2027-03-30 16:30  Wed 2027-03-31 08:30  30m
+    Wash and pool   staff             Wed 2027-03-31 09:00  Wed 2027-03-31 12:00  1d
+    Load flow cell  staff, sequencer  Thu 2027-04-01 12:00  Thu 2027-04-01 12:30  0m
+    Sequence        sequencer         Thu 2027-04-01 12:30  Fri 2027-04-02 17:30
+
+    """
+  with_samples(() => {
+    expect run_command("timetable protocol lab 2027-03-30T09:00")
+      == CommandResult { stdout: expected }
+  })
+}
+
+test "a weekend start is rescued, and its run lasts 16 real hours as the clocks change"
+    with scenarios {
+  expected = """
+    This start is unworkable, but 6h15m of paid extra time would rescue it.
+
+    Extra hours from      To                    Length
+    Sat 2027-03-27 13:00  Sat 2027-03-27 15:45  2h45m
+    Sun 2027-03-28 08:45  Sun 2027-03-28 11:45  3h
+    Sun 2027-03-28 12:15  Sun 2027-03-28 12:45  30m
+
+    Step            Needs             Start                 End                   Then wait
+    Extract DNA     staff             Sat 2027-03-27 13:00  Sat 2027-03-27 15:00  0m
+    Set up capture  staff             Sat 2027-03-27 15:00  Sat 2027-03-27 15:45  0m
+    Hybridize       cycler            Sat 2027-03-27 15:45  Sun 2027-03-28 08:45  0m
+    Wash and pool   staff             Sun 2027-03-28 08:45  Sun 2027-03-28 11:45  30m
+    Load flow cell  staff, sequencer  Sun 2027-03-28 12:15  Sun 2027-03-28 12:45  0m
+    Sequence        sequencer         Sun 2027-03-28 12:45  Mon 2027-03-29 17:45
+
+    The next start that needs no extra hours is Tue 2027-03-30 08:00.
+
+    """
+  with_samples(() => {
+    expect run_command("timetable protocol lab 2027-03-27T13:00")
+      == CommandResult { exit_code: 1, stdout: expected }
+  })
+}
+
+test "a start that nothing can rescue names the step that has no room" with scenarios {
+  expected = """
+    This start is unworkable, and no extra hours would rescue it.
+    Step 6, Sequence, would run into downtime on sequencer or the end of the calendar.
+
+    No later start in the calendar works without extra hours.
+
+    """
+  with_samples(() => {
+    expect run_command("timetable protocol lab 2027-04-03T09:00")
+      == CommandResult { exit_code: 1, stdout: expected }
+  })
+}
+
+test "a minute past a window needs a minute's pay, and booking it makes the start workable"
+    with scenarios {
+  with_samples(() => {
+    expect run_command("timetable protocol lab 2027-03-22T14:15").exit_code == 0
+    late = run_command("timetable protocol lab 2027-03-22T14:16")
+    expect late.exit_code == 1
+    expect late.stdout.contains("Mon 2027-03-22 17:00  Mon 2027-03-22 17:01  1m\n")
+
+    booking = `"extra_hours": [{"from": "2027-03-22 17:00", "to": "2027-03-22 17:01"}]`
+    write_file("lab", sample_lab.replace(`"extra_hours": []`, booking))
+    expect run_command("timetable protocol lab 2027-03-22T14:16").exit_code == 0
+  })
+}
+
+test "a start that isn't a minute of the calendar is a mistake" with scenarios {
+  with_samples(() => {
+    for start in ["2027-03-21T23:59", "2027-04-05T00:00"] {
+      expect run_command("timetable protocol lab {start}")
+        == refusal("the start is outside the days that the lab's calendar covers")
+    }
+
+    expect run_command("timetable protocol lab 2027-03-28T02:30")
+      == refusal("the start doesn't exist, because the clocks go forward over it")
+  })
+}
