@@ -88,16 +88,27 @@ pub fn Curve.delayed(self, delay: Int) -> Curve {
 }
 
 // Returns the line that the curve follows from the start of `range`, or none if it has a gap there,
-// and the minute at which that stops or the range ends.
-fn Curve.stretch(self, range: Span) -> (Line?, Int) {
-  proved require range.start < range.end
+// and the minute at which that stops or the range ends. `passed` counts the pieces that a sweep has
+// left behind, so that it never looks at them again.
+fn Curve.stretch(self, range: Span, edit passed: Size) -> (Line?, Int) {
+  proved require range.start < range.end and @has_passed(passed, range.start)
+  claim @has_passed(passed, range.start)
   claim range.start < result.1 <= range.end
   claim every minute in range.start..result.1 { @at(minute) == on_line(result.0, minute) }
 
-  position = @pieces.partition_point(piece => piece.span.end <= range.start)
-  piece = @pieces.get(position) else return (none, range.end)
+  while passed < @pieces.size and @pieces[passed].span.end <= range.start {
+    invariant @has_passed(passed, range.start)
+
+    passed += 1
+  }
+
+  piece = @pieces.get(passed) else return (none, range.end)
   if piece.span.start > range.start { return (none, min(piece.span.start, range.end)) }
   (piece.line, min(piece.span.end, range.end))
+}
+
+spec fn Curve.has_passed(self, count: Int, minute: Int) -> Bool {
+  count <= @pieces.size and every i in 0..count { @pieces[i].span.end <= minute }
 }
 
 spec fn on_line(line: Line?, minute: Int) -> Int? {
@@ -117,17 +128,18 @@ fn Curve.extent(self) -> Span? {
 pub fn Curve.plus(self, other: Curve) -> Curve {
   claim every minute: Int { result.at(minute) == sum_of(@at(minute), other.at(minute)) }
 
-  var sum = Curve {}
+  var sum = Curve {}, my_passed: Size = 0, their_passed: Size = 0
   var rest = @extent() else return sum
   while rest.start < rest.end {
     invariant sum.ends_by(rest.start)
+    invariant @has_passed(my_passed, rest.start) and other.has_passed(their_passed, rest.start)
     invariant every minute: Int {
       sum.at(minute)
         == if minute < rest.start { sum_of(@at(minute), other.at(minute)) } else { none }
     }
 
-    (mine, my_end) = @stretch(rest)
-    (theirs, end) = other.stretch(Span { start: rest.start, end: my_end })
+    (mine, my_end) = @stretch(rest, edit my_passed)
+    (theirs, end) = other.stretch(Span { start: rest.start, end: my_end }, edit their_passed)
     if mine is some(a) and theirs is some(b) {
       line = Line { base: a.base + b.base, slope: a.slope + b.slope }
       sum.append(Piece { span: Span { start: rest.start, end }, line })
@@ -151,15 +163,17 @@ pub fn Curve.cheapest_in(self, range: Span) -> (Int, Int)? {
     if @at(minute) is some(cost) { result is some((_, least)) and least <= cost }
   }
 
-  var best: Int? = none, least = 0, rest = range
+  var best: Int? = none, least = 0, rest = range, passed: Size = 0
   while rest.start < rest.end {
-    invariant range.start <= rest.start and rest.end == range.end
+    invariant range.start <= rest.start
+      and rest.end == range.end
+      and @has_passed(passed, rest.start)
     invariant if best is some(found) { range.has(found) and @at(found) == least }
     invariant every minute in range.start..rest.start {
       if @at(minute) is some(cost) { best is not none and least <= cost }
     }
 
-    (found, end) = @stretch(rest)
+    (found, end) = @stretch(rest, edit passed)
     if found is some(line) {
       lowest = if line.slope < 0 { end - 1 } else { rest.start }
       if best is none or line.cost(lowest) < least { (best, least) = (lowest, line.cost(lowest)) }
@@ -179,17 +193,18 @@ fn Curve.lower(self, other: Curve) -> Curve {
 
   mine = @extent() else return other
   theirs = other.extent() else return self
-  var lowest = Curve {}
+  var lowest = Curve {}, my_passed: Size = 0, their_passed: Size = 0
   var rest = Span { start: min(mine.start, theirs.start), end: max(mine.end, theirs.end) }
   while rest.start < rest.end {
     invariant lowest.ends_by(rest.start)
+    invariant @has_passed(my_passed, rest.start) and other.has_passed(their_passed, rest.start)
     invariant every minute: Int {
       lowest.at(minute)
         == if minute < rest.start { lower_of(@at(minute), other.at(minute)) } else { none }
     }
 
-    (a, my_end) = @stretch(rest)
-    (b, their_end) = other.stretch(Span { start: rest.start, end: my_end })
+    (a, my_end) = @stretch(rest, edit my_passed)
+    (b, their_end) = other.stretch(Span { start: rest.start, end: my_end }, edit their_passed)
     (found, end) = lower_line(a, b, Span { start: rest.start, end: their_end })
     if found is some(line) {
       lowest.append(Piece { span: Span { start: rest.start, end }, line })
