@@ -17,3 +17,8 @@
 ## Other rules
 - A shift's edge that the clocks skip falls at the moment they jump, and one that they repeat falls at its first occurrence.
 - A time that isn't on a whole minute of UTC is refused, and so are days on which the zone's offset had seconds in it, as some did before 1973.
+- A rescue keeps the chosen start. Of the cheapest timetables it shows the earliest, even if that calls someone in at night, or waits weeks for a cheaper day where a wait is unlimited.
+- Downtime only stops steps. A wait may cross it.
+- One run is planned at a time: any staffed minute is enough for any step, and an instrument that's booked for other work has to be listed as down.
+- A start outside the calendar's days is a mistake in the input, and not an unworkable start.
+- A name that a file's format doesn't have is refused, and so is a shift that begins and ends at the same time.
