@@ -96,11 +96,7 @@ fn Curve.stretch(self, range: Span, edit passed: Size) -> (Line?, Int) {
   claim range.start < result.1 <= range.end
   claim every minute in range.start..result.1 { @at(minute) == on_line(result.0, minute) }
 
-  while passed < @pieces.size and @pieces[passed].span.end <= range.start {
-    invariant @has_passed(passed, range.start)
-
-    passed += 1
-  }
+  while passed < @pieces.size and @pieces[passed].span.end <= range.start { passed += 1 }
 
   piece = @pieces.get(passed) else return (none, range.end)
   if piece.span.start > range.start { return (none, min(piece.span.start, range.end)) }
@@ -131,8 +127,6 @@ pub fn Curve.plus(self, other: Curve) -> Curve {
   var sum = Curve {}, my_passed: Size = 0, their_passed: Size = 0
   var rest = @extent() else return sum
   while rest.start < rest.end {
-    invariant sum.ends_by(rest.start)
-    invariant @has_passed(my_passed, rest.start) and other.has_passed(their_passed, rest.start)
     invariant every minute: Int {
       sum.at(minute)
         == if minute < rest.start { sum_of(@at(minute), other.at(minute)) } else { none }
@@ -168,10 +162,6 @@ pub fn Curve.cheapest_in(self, range: Span) -> (Int, Int)? {
     invariant range.start <= rest.start
       and rest.end == range.end
       and @has_passed(passed, rest.start)
-    invariant if best is some(found) { range.has(found) and @at(found) == least }
-    invariant every minute in range.start..rest.start {
-      if @at(minute) is some(cost) { best is not none and least <= cost }
-    }
 
     (found, end) = @stretch(rest, edit passed)
     if found is some(line) {
@@ -196,8 +186,6 @@ fn Curve.lower(self, other: Curve) -> Curve {
   var lowest = Curve {}, my_passed: Size = 0, their_passed: Size = 0
   var rest = Span { start: min(mine.start, theirs.start), end: max(mine.end, theirs.end) }
   while rest.start < rest.end {
-    invariant lowest.ends_by(rest.start)
-    invariant @has_passed(my_passed, rest.start) and other.has_passed(their_passed, rest.start)
     invariant every minute: Int {
       lowest.at(minute)
         == if minute < rest.start { lower_of(@at(minute), other.at(minute)) } else { none }
@@ -237,19 +225,9 @@ fn lower_line(a: Line?, b: Line?, range: Span) -> (Line?, Int) {
   if low.slope <= high.slope { return (low, range.end) }
   lead = high.cost(range.start) - low.cost(range.start)
   last = range.start + lead / (low.slope - high.slope)
-  prove every minute in range.start..last + 1 { low.at(minute) <= high.at(minute) } by {
-    stays_below(low, high, range.start, minute)
-  }
+  prove every minute in range.start..last + 1 { low.at(minute) <= high.at(minute) }
 
   (low, min(last + 1, range.end))
-}
-
-proof fn stays_below(low: Line, high: Line, start: Int, minute: Int) {
-  require low.slope > high.slope and low.at(start) <= high.at(start)
-  require minute - start <= (high.at(start) - low.at(start)) / (low.slope - high.slope)
-  claim low.at(minute) <= high.at(minute)
-
-  prove (minute - start) * (low.slope - high.slope) <= high.at(start) - low.at(start)
 }
 
 // Gives each minute the lowest cost of those that are from `least` to `most` minutes before it.
@@ -317,7 +295,6 @@ fn running_gaps(set: TimeSet, range: Span) -> Curve {
   }
 
   prove every minute in from..range.end { not gaps.has(minute) }
-  prove every minute in from..range.end + 1 { set.missing(range.start, minute) == count }
   rest = Span { start: from, end: range.end + 1 }
   counts.append(Piece { span: rest, line: Line { base: count, slope: 0 } })
   counts

@@ -67,7 +67,6 @@ pub fn Planner.new(take steps: List<Step>, take lab: Lab) -> Planner {
   var viable = List.filled(steps.size, TimeSet.of([]))
   viable[last] = placing.usable_starts(lab, steps[last])
   for at in reverse 0..last {
-    invariant viable.size == steps.size
     invariant every i in at..steps.size { is_viable_set(steps, lab, viable, i) }
 
     viable[at] = starts_before(lab, steps[at], viable[at + 1])
@@ -111,8 +110,6 @@ pub fn Planner.timetable(self, start: Int) -> List<Int>? {
     if is_valid(@steps, @lab, other) {
       every i in 0..other.size { @viable[i].has(other[i]) }
     }
-  } by {
-    all_valid_starts_are_viable(self, other)
   }
 
   var starts: List<Int> = [start]
@@ -120,6 +117,8 @@ pub fn Planner.timetable(self, start: Int) -> List<Int>? {
     invariant starts.size == at and starts[0] == start
     invariant every i in 0..at { @viable[i].has(starts[i]) }
     invariant every i in 1..at { @steps[i - 1].keeps_wait(starts[i - 1], starts[i]) }
+
+    // Another timetable is ready no sooner and uses only viable starts, so it never gets ahead.
     invariant every other: List<Int> {
       if is_valid(@steps, @lab, other) and other[0] == start { is_never_later(starts, other) }
     }
@@ -137,15 +136,6 @@ pub fn Planner.timetable(self, start: Int) -> List<Int>? {
 
 spec fn is_never_later(starts: [Int], other: [Int]) -> Bool {
   starts.size <= other.size and every i in 0..starts.size { starts[i] <= other[i] }
-}
-
-proof fn all_valid_starts_are_viable(planner: Planner, starts: [Int]) {
-  require is_valid(planner.steps, planner.lab, starts)
-  claim every i in 0..starts.size { planner.viable[i].has(starts[i]) }
-
-  prove every i in 0..starts.size { planner.viable[i].has(starts[i]) } by {
-    valid_starts_are_viable(planner, starts, i)
-  }
 }
 
 proof fn valid_starts_are_viable(planner: Planner, starts: [Int], at: Int) {

@@ -169,7 +169,6 @@ fn trace_back(steps: [Step], lab: Lab, start: Int, totals: [Curve], last_start: 
   for at in reverse 1..steps.size {
     invariant starts.size == steps.size and starts[steps.size - 1] == last_start
     invariant every i in at - 1..steps.size { totals[i].at(starts[i]) is not none }
-    invariant every i in at..steps.size { steps[i - 1].keeps_wait(starts[i - 1], starts[i]) }
     invariant every i in at..steps.size {
       totals[i].at(starts[i])
         == sum_of(totals[i - 1].at(starts[i - 1]), price(lab, steps[i], starts[i]))

@@ -29,7 +29,6 @@ pub fn TimeSet.of(spans: [Span]) -> TimeSet {
   var set = TimeSet {}
   for at, span in in_order {
     invariant every minute: Int { set.has(minute) == covers(in_order[..at], minute) }
-    invariant every later in in_order[at..] { set.starts_by(later.start) }
 
     set.append(span)
   }
