@@ -43,6 +43,34 @@ test "booked extra hours count on a holiday" {
   expect hours(calendar) == ["Fri 2027-03-26 10:00 to Fri 2027-03-26 10:45"]
 }
 
+// Saturday to Monday, over the night on which Berlin's clocks go back.
+fn autumn_weekend(shifts: List<Shift>, holidays: List<Date> = []) -> Calendar {
+  Calendar { first_day: date("2027-10-30"), last_day: date("2027-11-01"), shifts, holidays }
+}
+
+test "a shift that spans a change of the clocks ends when the clock says so" {
+  night = Shift { days: [:sat], from: 1320, to: 360 }
+  expect hours(long_weekend([night])) == ["Sat 2027-03-27 22:00 to Sun 2027-03-28 06:00"]
+  expect hours(autumn_weekend([night])) == ["Sat 2027-10-30 22:00 to Sun 2027-10-31 06:00"]
+
+  early = Shift { days: [:sun], from: 60, to: 510 }
+  expect hours(long_weekend([early])) == ["Sun 2027-03-28 01:00 to Sun 2027-03-28 08:30"]
+  expect hours(autumn_weekend([early])) == ["Sun 2027-10-31 01:00 to Sun 2027-10-31 08:30"]
+}
+
+test "a holiday of 23 or 25 hours ends at midnight" {
+  all_day = Shift { days: [:sat, :sun, :mon], from: 0, to: 1440 }
+  expect hours(long_weekend([all_day], [date("2027-03-28")])) == [
+    "Sat 2027-03-27 00:00 to Sun 2027-03-28 00:00",
+    "Mon 2027-03-29 00:00 to Tue 2027-03-30 00:00",
+  ]
+
+  // No shift begins on a holiday, so only one from the eve could reach its 25th hour.
+  long_night = Shift { days: [:sat], from: 1430, to: 1420 }
+  expect hours(autumn_weekend([long_night], [date("2027-10-31")]))
+    == ["Sat 2027-10-30 23:50 to Sun 2027-10-31 00:00"]
+}
+
 type Hour = Int where 0 <= it <= 23
 type DayOffset = Int where -1 <= it <= 7
 type Rota = List<(Weekday, Hour, Hour)> where it.size <= 6

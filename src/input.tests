@@ -80,3 +80,25 @@ test "a damaged protocol is read or refused, and never panics" (position: u16, b
   bytes[Int(position) % bytes.size] = byte
   _ = read_protocol(bytes) catch e { expect not e.message.is_empty() }
 }
+
+test "a shift's times keep their minutes" {
+  text = lab_text.replace(`"09:00", "to": "24:00"`, `"09:31", "to": "16:59"`)
+  expect read_lab(text).0.staffed.spans
+    == [Span { start: 510, end: 540 }, Span { start: 571, end: 1019 }]
+}
+
+test "every entry of downtime and of extra hours is kept, in any order" {
+  (lab, _) = read_lab("""
+    \{"time_zone": "UTC", "first_day": "1970-01-01", "last_day": "1970-01-01", "staff_hours": [],
+     "extra_hours": [\{"from": "1970-01-01T05:00", "to": "1970-01-01T05:01"},
+                     \{"from": "1970-01-01T01:00", "to": "1970-01-01T02:00"}],
+     "downtime": \{"cycler": [\{"from": "1970-01-01T03:00", "to": "1970-01-01T04:00"},
+                             \{"from": "1970-01-01T00:10", "to": "1970-01-01T00:20"},
+                             \{"from": "1970-01-01T03:30", "to": "1970-01-01T04:30"}],
+                  "sequencer": [\{"from": "1969-12-31T23:00", "to": "1970-01-01T00:05"}]}}
+    """)
+  expect lab.staffed.spans == [Span { start: 60, end: 120 }, Span { start: 300, end: 301 }]
+  expect lab.downtime["cycler"].spans
+    == [Span { start: 10, end: 20 }, Span { start: 180, end: 270 }]
+  expect lab.downtime["sequencer"].spans == [Span { start: -60, end: 5 }]
+}
