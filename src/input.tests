@@ -1,3 +1,5 @@
+import ./lab_model { DrawnLab }
+
 const protocol_text = """
   \{"steps": [
     \{"name": "Mix", "takes": "1h30m", "hands_on": true, "wait": \{"shortest": "5m", "longest": "2d"}},
@@ -101,4 +103,16 @@ test "every entry of downtime and of extra hours is kept, in any order" {
   expect lab.downtime["cycler"].spans
     == [Span { start: 10, end: 20 }, Span { start: 180, end: 270 }]
   expect lab.downtime["sequencer"].spans == [Span { start: -60, end: 5 }]
+}
+
+test "a drawn lab's file is read to the minute, wherever its clocks change" (drawn: DrawnLab) {
+  (lab, _) = read_lab(drawn.file())
+  expect lab.start == drawn.place.since_1970(0) and lab.period().length() == drawn.length()
+  (cycler, sequencer) = (lab.downtime["cycler"], lab.downtime["sequencer"])
+  for at in 0..drawn.length() {
+    minute = lab.start + at
+    expect (lab.staffed.first_from(minute) == minute) == drawn.is_staffed(at)
+    expect (cycler.first_from(minute) == minute) == lab_model.is_in(drawn.cycler_down, at)
+    expect (sequencer.first_from(minute) == minute) == lab_model.is_in(drawn.sequencer_down, at)
+  }
 }
