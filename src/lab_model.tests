@@ -55,6 +55,11 @@ pub fn Place.write(self, minute: Int, separator: Str = "T") -> Text {
   local + (if offset < 0 { "-" } else { "+" }) + hours_and_minutes(offset.abs())
 }
 
+// The same time as the command should print it.
+pub fn Place.show(self, minute: Int) -> Text {
+  "{@day_name(@face(minute).floor_div(1440))} {@write(minute, " ")}"
+}
+
 // The calendar has up to three days, and day -1 is its eve.
 pub type DayCount = Int where 1 <= it <= 3
 pub type Day = Int where -1 <= it <= 3

@@ -1,5 +1,7 @@
 // These tests run the real main on a simulated machine.
 import server/scenarios { CommandResult, run_command, write_file }
+import ./command_model { Job }
+import ./lab_model
 
 const sample_protocol: Str = embed "../samples/protocol.json"
 const sample_lab: Str = embed "../samples/lab.json"
@@ -144,5 +146,36 @@ test "a start that isn't a minute of the calendar is a mistake" with scenarios {
 
     expect run_command("timetable protocol lab 2027-03-28T02:30")
       == refusal("the start doesn't exist, because the clocks go forward over it")
+  })
+}
+
+fn with_job(job: Job, scene: fn()) {
+  (protocol, lab) = (job.protocol_file(), job.lab.file())
+  scenarios.run(main, autostart: false, files: [("protocol", protocol), ("lab", lab)], scene)
+}
+
+test "drawn files get the model's windows, timetables and rescues" (job: Job) with scenarios {
+  model = job.solve()
+  with_job(job, () => {
+    expect run_command("windows protocol lab") == model.windows_result()
+    for start in model.edges() + [job.start()] {
+      expect run_command(job.timetable_command(start)) == model.timetable_result(start)
+    }
+  })
+}
+
+test "booking the extra hours as printed gives the timetable as printed" (job: Job) with scenarios {
+  command = job.timetable_command(job.start())
+  with_job(job, () => {
+    answer = run_command(command).stdout
+    if not answer.contains("paid extra time") { return }
+    paragraphs = answer.split_text("\n\n").list()
+    bookings = paragraphs[1].lines()[1..].map(row => {
+      words = row.words().list()
+      lab_model.span_entry("{words[1]} {words[2]}", "{words[4]} {words[5]}")
+    })
+
+    write_file("lab", job.lab.file(bookings))
+    expect run_command(command) == CommandResult { stdout: "{paragraphs[2]}\n" }
   })
 }
