@@ -3,8 +3,10 @@
 import ./curve { Curve, is_at_most, is_best_before, sum_of }
 import ./placing
 import ./planner { Planner }
-import ./protocol { Lab, Minute, Step, is_possible, paid_minutes }
+import ./protocol { Lab, Minute, Step, is_possible, is_valid, paid_minutes }
 import ./time_set { Span, TimeSet, covers }
+
+part proofs/rescue
 
 // A timetable, the extra hours that it needs, and their total.
 pub data Rescue { starts: List<Int>, extra_hours: TimeSet, minutes: Int }
@@ -26,6 +28,9 @@ pub fn find(planner: Planner, start: Minute) -> Outcome {
       and rescue.minutes == paid_minutes(steps, lab, rescue.starts, steps.size)
       and is_exact_cover(steps, lab, rescue.starts, rescue.extra_hours)
   }
+
+  // The stated total is the length of the extra hours.
+  claim if result is :rescued(rescue) { rescue.minutes == rescue.extra_hours.length() }
 
   // If any hours could rescue this start, it's rescued, and at no greater cost.
   claim every other: List<Int> {
@@ -51,7 +56,50 @@ pub fn find(planner: Planner, start: Minute) -> Outcome {
     )
 
   starts = trace_back(planner.steps, planner.lab, start, totals, last_start)
-  :rescued(Rescue { starts, extra_hours: extra_hours(planner.steps, planner.lab, starts), minutes })
+  hours = extra_hours(planner.steps, planner.lab, starts)
+  proof length_is_paid_minutes(steps, lab, starts, hours)
+  :rescued(Rescue { starts, extra_hours: hours, minutes })
+}
+
+// `booked` is the same lab, but with staff for these hours too.
+pub spec fn is_booking(lab: Lab, hours: TimeSet, booked: Lab) -> Bool {
+  booked.start == lab.start
+    and booked.end == lab.end
+    and identical(booked.downtime, lab.downtime)
+    and every minute: Int {
+      booked.staffed.has(minute) == (lab.staffed.has(minute) or hours.has(minute))
+    }
+}
+
+// Once a rescue's extra hours are booked, its timetable is valid and its start is in a window.
+pub proof fn booking_makes_workable(planner: Planner, start: Minute, booked: Planner) {
+  require booked.steps == planner.steps
+  claim if find(planner, start) returns :rescued(rescue)
+      and is_booking(planner.lab, rescue.extra_hours, booked.lab) {
+    is_valid(booked.steps, booked.lab, rescue.starts) and booked.windows().has(start)
+  }
+}
+
+// If booking any hours gives this start a timetable, it has a rescue that's no longer than they
+// are.
+pub proof fn no_shorter_booking_works(
+  planner: Planner,
+  start: Minute,
+  hours: TimeSet,
+  booked: Planner,
+) {
+  require booked.steps == planner.steps and is_booking(planner.lab, hours, booked.lab)
+  claim if booked.timetable(start) is not none and find(planner, start) returns outcome {
+    outcome is :rescued(rescue) and rescue.extra_hours.length() <= hours.length()
+  }
+
+  if booked.timetable(start) is some(starts) {
+    prove is_possible(planner.steps, planner.lab, starts)
+    booking_has_paid_minutes(
+      planner.steps, planner.lab, starts, hours, booked.lab, starts.size, planner.lab.end,
+    )
+    time_set.length_counts_minutes(hours, planner.lab.start, planner.lab.end)
+  }
 }
 
 // What the step itself costs at this start, or none if no pay could put it there.

@@ -145,3 +145,58 @@ pub fn TimeSet.leading_up(self, least: Int, most: Int) -> TimeSet {
 pub spec fn TimeSet.missing(self, start: Int, end: Int) -> Int {
   range_list(start, end).count(minute => not @has(minute))
 }
+
+// The number of minutes from `start` up to `end` that are in the set.
+pub spec fn TimeSet.count(self, start: Int, end: Int) -> Int {
+  range_list(start, end).count(minute => @has(minute))
+}
+
+// The total of the spans' lengths, as someone would add it up from a list of them.
+pub spec fn TimeSet.length(self) -> Int { @spans.sum(span => span.end - span.start) }
+
+// No range has more of the set's minutes than its length, and one that holds the whole set has
+// that many.
+pub proof fn length_counts_minutes(set: TimeSet, start: Int, end: Int) {
+  claim set.count(start, end) <= set.length()
+  claim if every minute: Int {
+    if set.has(minute) { start <= minute < end }
+  } {
+    set.count(start, end) == set.length()
+  }
+
+  prove every span in set.spans { set.has(span.start) and set.has(span.end - 1) }
+
+  count_first_spans(set, set.spans.size, start, end)
+  count_same(
+    range_list(start, end),
+    minute => set.has(minute),
+    minute => covers(set.spans[..set.spans.size], minute),
+  )
+}
+
+proof fn count_first_spans(set: TimeSet, count: Int, start: Int, end: Int) {
+  require 0 <= count <= set.spans.size
+
+  spec covered = range_list(start, end).count(minute => covers(set.spans[..count], minute))
+  spec total = set.spans[..count].sum(span => span.end - span.start)
+  claim covered <= total
+  claim if every span in set.spans { start <= span.start and span.end <= end } { covered == total }
+
+  decreases count
+
+  if count > 0 {
+    count_first_spans(set, count - 1, start, end)
+    count_next_span(set, count - 1, start, end)
+  }
+}
+
+// A span shares no minute with those before it, so it adds all that it has in the range.
+proof fn count_next_span(set: TimeSet, at: Int, start: Int, end: Int) {
+  require 0 <= at < set.spans.size
+  claim range_list(start, end).count(minute => covers(set.spans[..at + 1], minute))
+    == range_list(start, end).count(minute => covers(set.spans[..at], minute))
+      + max(0, min(end, set.spans[at].end) - max(start, set.spans[at].start))
+  decreases end - start
+
+  if start < end { count_next_span(set, at, start, end - 1) }
+}
