@@ -23,16 +23,36 @@ pub type WallClock { zone: Zone }
 // Takes an IANA name, such as Europe/Berlin.
 pub fn WallClock.in_zone(name: Str) -> WallClock? { WallClock { zone: try tzdata.load(name) } }
 
+// Whether the clock shows this time on this date at this minute. It goes by the zone's offset
+// alone.
+spec fn WallClock.shows(self, minute: Minute, date: Date, clock_time: Int) -> Bool {
+  minute * 60 + @zone.offset_at(Moment.from_seconds(minute * 60)).seconds
+    == (date.day_number() * day_minutes + clock_time) * 60
+}
+
 fn whole_minute(moment: Moment) -> Minute {
+  claim if succeeds { result * 60_000_000 == moment.micros() }
+
   if moment.micros() % 60_000_000 != 0 { fail TimeError.partial }
   moment.seconds() / 60
 }
 
 // Reads a local time, or one with an offset. It never guesses which of two moments was meant.
 pub fn WallClock.parse(self, text: Str) -> Minute {
+  // A time with no offset is read as the only minute at which the clock shows it.
+  claim if succeeds
+      and zone.parse_iso8601(text) is some(read)
+      and read.offset is none
+      and 0 < read.local_time().date.year < 9999 {
+    every minute: Minute {
+      @zone.shows(Moment.from_seconds(minute * 60), read.local_time()) == (minute == result)
+    }
+  }
+
   // A bare date is refused, since it might mean either end of that day.
   if not text.has(':') { fail TimeError.malformed }
   parsed = zone.parse_iso8601(text) else fail TimeError.malformed
+  if parsed.extra_nanos != 0 { fail TimeError.partial }  // A Moment would round some of these away.
   match parsed.moment_in(@zone) {
     :unique(moment) => whole_minute(moment)
     :ambiguous(_, _) => fail TimeError.ambiguous
@@ -43,6 +63,13 @@ pub fn WallClock.parse(self, text: Str) -> Minute {
 // Returns the first minute at which the clock has reached this time on this date. A shift's edge
 // has to fall somewhere on every day, and this way shifts that meet on the clock always meet.
 pub fn WallClock.first_reaching(self, date: Date, clock_time: ClockTime) -> Minute {
+  // If the clock ever shows that time, this is the first minute at which it does.
+  claim if succeeds and 0 < date.year < 9998 {
+    every minute: Minute {
+      if @shows(minute, date, clock_time) { @shows(result, date, clock_time) and result <= minute }
+    }
+  }
+
   midnight = LocalTime { date, time: TimeOfDay { hour: 0, minute: 0, second: 0, ms: 0 } }
   shown = midnight.plus(1m * clock_time) else fail TimeError.out_of_range
   whole_minute(match @zone.to_moment(shown) {

@@ -17,7 +17,7 @@ test "a time that isn't one exact minute is refused" {
   clock = berlin()
   expect clock.parse("2027-03-28T02:30") fails :skipped
   expect clock.parse("2027-10-31T02:30") fails :ambiguous
-  expect clock.parse("2027-03-22T09:00:30") fails :partial
+  expect clock.parse(each("2027-03-22T09:00:30", "2027-03-22T09:00:00.0000001")) fails :partial
   expect clock.parse(each("2027-03-22", "09:00", "2027-02-29T09:00", "")) fails :malformed
   expect WallClock.in_zone("Europe/Atlantis") is none
 }
