@@ -25,7 +25,36 @@ data StepEntry is Json {
 // Both limits are required, since a sample would be lost to a wrong guess at either.
 data WaitEntry is Json { shortest: Text, longest: Text }
 
+// The spec functions in this file say what an entry means, and are only for claims.
+
+spec fn spells_length(text: Str, minutes: Int) -> Bool {
+  time.parse_duration(text) is some(duration) and duration.micros() == minutes * 60_000_000
+}
+
+spec fn WaitEntry.means(self, wait: Wait) -> Bool {
+  spells_length(@shortest, wait.shortest)
+    and if wait.longest is some(limit) {
+      spells_length(@longest, limit)
+    } else {
+      @longest == "unlimited"
+    }
+}
+
+spec fn StepEntry.means(self, step: Step) -> Bool {
+  step.name == @name
+    and spells_length(@takes, step.minutes)
+    and step.is_hands_on == @hands_on
+    and step.instrument == @instrument
+    and if @wait is some(entry) {
+      entry.means(step.wait)
+    } else {
+      step.wait.shortest == 0 and step.wait.longest == 0
+    }
+}
+
 fn read_length(text: Str, place: Str) -> Length {
+  claim if succeeds { spells_length(text, result) }
+
   duration = time.parse_duration(text)
     else fail invalid(place, "must be a length of time, such as 45m, 1h30m or 2d")
   if duration.micros() % 60_000_000 != 0 { fail invalid(place, "must be whole minutes") }
@@ -44,12 +73,21 @@ fn WaitEntry.read(self, place: Str) -> Wait {
 }
 
 pub fn read_protocol(bytes: [u8]) -> List<Step> {
+  // The steps are just those of the file, in its order, and each is what its entry says.
+  claim if succeeds {
+    json.decode_strict<ProtocolFile>(bytes) returns written
+      and result.size == written.steps.size
+      and every i in 0..result.size { written.steps[i].means(result[i]) }
+  }
+
   file = json.decode_strict<ProtocolFile>(bytes) catch e {
     fail Invalid { message: e.public_message() }
   }
 
   var steps = List<Step>()
   for at, entry in file.steps {
+    invariant steps.size == at and every i in 0..at { file.steps[i].means(steps[i]) }
+
     minutes = read_length(entry.takes, "steps[{at}].takes")
     if minutes == 0 {
       fail invalid("steps[{at}].takes", "must be at least a minute")
