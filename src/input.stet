@@ -4,7 +4,7 @@ import json { Json }
 import time { Date, TimeOfDay }
 import ./calendar { Calendar, Shift, Weekday }
 import ./protocol { Lab, Length, Step, Wait }
-import ./time_set { Span, TimeSet }
+import ./time_set { Span, TimeSet, covers }
 import ./wall_clock { ClockTime, WallClock, day_minutes }
 
 // The message says where in the file the mistake is.
@@ -118,7 +118,52 @@ data LabFile is Json {
 data ShiftEntry is Json { days: List<Weekday>, from: Text, to: Text }
 data SpanEntry is Json { from: Text, to: Text }
 
+spec fn spells_clock_time(text: Str, minutes: Int) -> Bool {
+  if text == "24:00" { return minutes == 1440 }
+  TimeOfDay.parse(text) is some(shown) and shown.ms_since_midnight() == minutes * 60_000
+}
+
+spec fn ShiftEntry.means(self, shift: Shift) -> Bool {
+  shift.days == @days and spells_clock_time(@from, shift.from) and spells_clock_time(@to, shift.to)
+}
+
+// The minute is in one of the entries.
+spec fn is_listed(entries: [SpanEntry], clock: WallClock, minute: Int) -> Bool {
+  any entry in entries {
+    clock.parse(entry.from) returns start
+      and clock.parse(entry.to) returns end
+      and start <= minute < end
+  }
+}
+
+spec fn lists(entries: [SpanEntry], clock: WallClock, spans: [Span]) -> Bool {
+  every minute: Int { covers(spans, minute) == is_listed(entries, clock, minute) }
+}
+
+spec fn lists_downtime(
+  entries: Map<Text, List<SpanEntry>>,
+  clock: WallClock,
+  downtime: Map<Text, TimeSet>,
+) -> Bool {
+  every name: Text {
+    downtime.has(name) == entries.has(name)
+      and if entries.has(name) { lists(entries[name], clock, downtime[name].spans) } else { true }
+  }
+}
+
+spec fn LabFile.means(self, clock: WallClock, calendar: Calendar) -> Bool {
+  calendar.first_day == @first_day
+    and calendar.last_day == @last_day
+    and calendar.shifts.size == @staff_hours.size
+    and (every i in 0..@staff_hours.size { @staff_hours[i].means(calendar.shifts[i]) })
+    and calendar.holidays == @holidays
+    and lists(@extra_hours, clock, calendar.extra_hours)
+    and lists_downtime(@downtime, clock, calendar.downtime)
+}
+
 fn read_clock_time(text: Str, place: Str) -> ClockTime {
+  claim if succeeds { spells_clock_time(text, result) }
+
   if text == "24:00" { return day_minutes }
   if TimeOfDay.parse(text) is some(shown) and shown.second == 0 and shown.ms == 0 {
     return shown.hour * 60 + shown.minute
@@ -138,8 +183,12 @@ fn ShiftEntry.read(self, place: Str) -> Shift {
 }
 
 fn read_spans(entries: [SpanEntry], clock: WallClock, place: Str) -> List<Span> {
+  claim if succeeds { lists(entries, clock, result) }
+
   var spans = List<Span>()
   for at, entry in entries {
+    invariant lists(entries[..at], clock, spans)
+
     start = clock.parse(entry.from) catch e { fail invalid("{place}[{at}].from", e.message) }
     end = clock.parse(entry.to) catch e { fail invalid("{place}[{at}].to", e.message) }
     if end <= start { fail invalid("{place}[{at}]", "must end after it begins") }
@@ -149,27 +198,54 @@ fn read_spans(entries: [SpanEntry], clock: WallClock, place: Str) -> List<Span> 
   spans
 }
 
-pub fn read_lab(bytes: [u8]) -> (Lab, WallClock) {
-  file = json.decode_strict<LabFile>(bytes) catch e { fail Invalid { message: e.public_message() } }
-  clock = WallClock.in_zone(file.time_zone)
-    else fail invalid("time_zone", "must be the name of a zone, such as Europe/Berlin or UTC")
-  if file.last_day.is_before(file.first_day) { fail invalid("last_day", "is before first_day") }
+fn LabFile.calendar(self, clock: WallClock) -> Calendar {
+  claim if succeeds { @means(clock, result) }
+
+  if @last_day.is_before(@first_day) { fail invalid("last_day", "is before first_day") }
 
   var shifts = List<Shift>(), downtime = Map<Text, TimeSet>()
-  for at, entry in file.staff_hours { shifts.push(entry.read("staff_hours[{at}]")) }
-  for instrument, entries in file.downtime {
+  for at, entry in @staff_hours {
+    invariant shifts.size == at and every i in 0..at { @staff_hours[i].means(shifts[i]) }
+
+    shifts.push(entry.read("staff_hours[{at}]"))
+  }
+
+  for instrument, entries in @downtime {
+    invariant every name: Text {
+      downtime.has(name) == (@downtime.has(name) and not _rest.has(name))
+    }
+
+    invariant every name: Text {
+      if downtime.has(name) { lists(@downtime[name], clock, downtime[name].spans) }
+    }
+
     downtime[instrument] = TimeSet.of(read_spans(entries, clock, "downtime.{instrument}"))
   }
 
-  calendar = Calendar {
-    first_day: file.first_day,
-    last_day: file.last_day,
+  Calendar {
+    first_day: @first_day,
+    last_day: @last_day,
     shifts,
-    holidays: file.holidays,
-    extra_hours: read_spans(file.extra_hours, clock, "extra_hours"),
+    holidays: @holidays,
+    extra_hours: read_spans(@extra_hours, clock, "extra_hours"),
     downtime,
   }
+}
 
+pub fn read_lab(bytes: [u8]) -> (Lab, WallClock) {
+  // The lab is that of a calendar which has all that the file says, and nothing else.
+  claim if succeeds {
+    json.decode_strict<LabFile>(bytes) returns written
+      and identical(WallClock.in_zone(written.time_zone), some(result.1))
+      and any meant: Calendar {
+        written.means(result.1, meant) and meant.describes(result.1, result.0)
+      }
+  }
+
+  file = json.decode_strict<LabFile>(bytes) catch e { fail Invalid { message: e.public_message() } }
+  clock = WallClock.in_zone(file.time_zone)
+    else fail invalid("time_zone", "must be the name of a zone, such as Europe/Berlin or UTC")
+  calendar = file.calendar(clock)
   lab = calendar.lab(clock) catch e {
     fail Invalid { message: "a day of the calendar {e.message}" }
   }
