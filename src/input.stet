@@ -3,7 +3,7 @@
 import json { Json }
 import time { Date, TimeOfDay }
 import ./calendar { Calendar, Shift, Weekday }
-import ./protocol { Lab, Length, Step, Wait }
+import ./protocol { Lab, Length, Step, Wait, is_possible, is_valid }
 import ./time_set { Span, TimeSet, covers }
 import ./wall_clock { ClockTime, WallClock, day_minutes }
 
@@ -251,4 +251,34 @@ pub fn read_lab(bytes: [u8]) -> (Lab, WallClock) {
   }
 
   (lab, clock)
+}
+
+// Whatever hours are paid for, no step uses an instrument in any downtime that the file lists.
+pub proof fn listed_downtime_is_avoided(bytes: [u8], steps: [Step], starts: [Int], at: Size) {
+  require at < steps.size
+  claim if read_lab(bytes) returns (lab, clock)
+      and json.decode_strict<LabFile>(bytes) returns file
+      and is_possible(steps, lab, starts)
+      and steps[at].instrument is some(name)
+      and file.downtime.get(name) is some(entries) {
+    every minute in starts[at]..starts[at] + steps[at].minutes {
+      not is_listed(entries, clock, minute)
+    }
+  }
+}
+
+// A valid timetable has no bench work on a holiday, except in hours that the file books.
+pub proof fn holidays_are_kept(bytes: [u8], steps: [Step], starts: [Int], at: Size, holiday: Date) {
+  require at < steps.size and steps[at].is_hands_on
+  claim if read_lab(bytes) returns (lab, clock)
+      and json.decode_strict<LabFile>(bytes) returns file
+      and is_valid(steps, lab, starts)
+      and file.holidays.has(holiday)
+      and file.first_day.day_number() <= holiday.day_number() <= file.last_day.day_number()
+      and clock.first_reaching(holiday, 0) returns begins
+      and clock.first_reaching(holiday, day_minutes) returns ends {
+    every minute in starts[at]..starts[at] + steps[at].minutes {
+      if begins <= minute < ends { is_listed(file.extra_hours, clock, minute) }
+    }
+  }
 }

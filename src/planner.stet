@@ -62,6 +62,14 @@ fn starts_before(lab: Lab, step: Step, next_starts: TimeSet) -> TimeSet {
 pub fn Planner.new(take steps: List<Step>, take lab: Lab) -> Planner {
   claim if succeeds { result.steps == steps and identical(result.lab, lab) }
 
+  // An instrument that the lab doesn't list is never let through, and a sound protocol always is.
+  claim succeeds
+    == (steps.size > 0
+      and steps[steps.size - 1].wait == (Wait { shortest: 0, longest: 0 })
+      and every step in steps {
+        if step.instrument is some(name) { lab.downtime.has(name) }
+      })
+
   check(steps, lab)
   last = steps.size - 1
   var viable = List.filled(steps.size, TimeSet.of([]))
