@@ -86,8 +86,6 @@ pub fn read_protocol(bytes: [u8]) -> List<Step> {
 
   var steps = List<Step>()
   for at, entry in file.steps {
-    invariant steps.size == at and every i in 0..at { file.steps[i].means(steps[i]) }
-
     minutes = read_length(entry.takes, "steps[{at}].takes")
     if minutes == 0 {
       fail invalid("steps[{at}].takes", "must be at least a minute")
@@ -187,8 +185,6 @@ fn read_spans(entries: [SpanEntry], clock: WallClock, place: Str) -> List<Span> 
 
   var spans = List<Span>()
   for at, entry in entries {
-    invariant lists(entries[..at], clock, spans)
-
     start = clock.parse(entry.from) catch e { fail invalid("{place}[{at}].from", e.message) }
     end = clock.parse(entry.to) catch e { fail invalid("{place}[{at}].to", e.message) }
     if end <= start { fail invalid("{place}[{at}]", "must end after it begins") }

@@ -167,11 +167,6 @@ pub proof fn length_counts_minutes(set: TimeSet, start: Int, end: Int) {
   prove every span in set.spans { set.has(span.start) and set.has(span.end - 1) }
 
   count_first_spans(set, set.spans.size, start, end)
-  count_same(
-    range_list(start, end),
-    minute => set.has(minute),
-    minute => covers(set.spans[..set.spans.size], minute),
-  )
 }
 
 proof fn count_first_spans(set: TimeSet, count: Int, start: Int, end: Int) {

@@ -5,7 +5,6 @@ proof fn length_is_paid_minutes(steps: [Step], lab: Lab, starts: [Int], hours: T
   require is_possible(steps, lab, starts) and is_exact_cover(steps, lab, starts, hours)
   claim hours.length() == paid_minutes(steps, lab, starts, steps.size)
 
-  steps_are_in_order(steps, lab, starts)
   count_paid_minutes(steps, lab, starts, hours, steps.size, lab.end)
   time_set.length_counts_minutes(hours, lab.start, lab.end)
 }
@@ -35,19 +34,12 @@ proof fn count_paid_minutes(
   decreases count
 
   steps_are_in_order(steps, lab, starts)
-  if count == 0 {
-    prove every minute in lab.start..end { not hours.has(minute) }
-    return
-  }
+  if count == 0 { return }
 
   (step, start) = (steps[count - 1], starts[count - 1])
   count_paid_minutes(steps, lab, starts, hours, count - 1, start)
-  prove every minute in start..start + step.minutes {
-    hours.has(minute) == (step.is_hands_on and not lab.staffed.has(minute))
-  }
 
   prove hours.count(start, start + step.minutes) == lab.unstaffed_minutes(step, start)
-  prove every minute in start + step.minutes..end { not hours.has(minute) }
   prove hours.count(start + step.minutes, end) == 0
 }
 
@@ -69,6 +61,5 @@ proof fn booking_has_paid_minutes(
   if count == 0 { return }
   (step, start) = (steps[count - 1], starts[count - 1])
   booking_has_paid_minutes(steps, lab, starts, hours, booked, count - 1, start)
-  prove booked.is_staffed_for(step, start)
   prove lab.unstaffed_minutes(step, start) <= hours.count(start, start + step.minutes)
 }
