@@ -36,11 +36,21 @@ spec fn is_between(
     and start <= minute < end
 }
 
-// 1970-01-01 was a Thursday.
-spec fn Shift.begins_on(self, day: Date) -> Bool {
-  any weekday in @days {
-    (day.day_number() - Int(weekday) + Int(Weekday.thu)) % 7 == 0
+// Day 0, which is 1970-01-01, was a Thursday.
+spec fn first_in_1970(weekday: Weekday) -> Int {
+  match weekday {
+    :thu => 0
+    :fri => 1
+    :sat => 2
+    :sun => 3
+    :mon => 4
+    :tue => 5
+    :wed => 6
   }
+}
+
+spec fn Shift.begins_on(self, day: Date) -> Bool {
+  any weekday in @days { (day.day_number() - first_in_1970(weekday)) % 7 == 0 }
 }
 
 spec fn Shift.has(self, day: Date, clock: WallClock, minute: Int) -> Bool {
