@@ -83,18 +83,45 @@ test "one day, staffed from 09:00 to 17:00" {
 
 ## What's proved, and what's tested
 
-A timetable is *valid* if it lies inside the calendar, its hands-on steps are wholly staffed, no step crosses its instrument's downtime, and every wait is within its limits (src/protocol.stet). Given the steps, and the lab's staffed and down minutes, these are **proved** for every call that returns:
+Each proof covers the calls that return. The libraries that come with Stet are taken on trust, for the syntax of JSON, dates and lengths, and for each zone's offsets.
 
+### From the files to minutes
+
+For files that are accepted, these are **proved**:
+
+- The steps are those of the protocol's file, in order, with the lengths, waits, instruments and need for staff that it gives.
+- The calendar runs from the midnight that begins `first_day` to the one that ends `last_day`.
+- A minute of it is staffed just when it's in booked extra hours, or is in a shift and not on a holiday. Only shifts and holidays from the eve of `first_day` to `last_day` count, and a shift that begins on a holiday doesn't.
+- An instrument is down for just the minutes of all its entries.
+- Each edge of a shift or a day is the first minute at which the lab's clock shows it, if it ever does. A time that's written with no offset is the only minute at which the clock shows it. Both are proved for the years 1 to 9997.
+
+Where an edge falls when the clocks skip it, and the reading of a time that has an offset, are only tested.
+
+### From minutes to answers
+
+A timetable is *valid* if it lies inside the calendar, its hands-on steps are wholly staffed, no step crosses its instrument's downtime, and every wait is within its limits (src/protocol.stet). These are **proved**:
+
+- A valid timetable meets no downtime that the file lists, and has no bench work on a holiday outside booked hours.
+- The planner refuses steps just when there are none, the last has a wait, or one names an instrument that the lab doesn't list.
 - The windows have every start that has a valid timetable, and no other.
 - The timetable is valid and begins at the chosen start, and no valid one from that start has any step sooner.
-- A rescue's timetable begins at the chosen start and keeps every rule but staffing, and its extra hours are exactly the hands-on minutes that have no staff.
-- A start is rescued whenever any extra hours could do it, and no timetable from it needs fewer extra minutes.
+- A rescue's timetable begins at the chosen start and keeps every rule but staffing. Its extra hours are exactly the hands-on minutes that have no staff, and its total is their length.
+- Once those hours are added to the staffed ones, that timetable is valid and the start is in a window.
+- A start is rescued whenever any extra hours could do it, and no shorter booking would.
 
-These are **only tested**:
+The proofs stop at the library's answers, which are in minutes.
 
-- Reading the files, and turning shifts, holidays and local times into minutes, also when the clocks change.
-- Which protocols are refused, and all that the command prints.
+### Only tested
+
+- That good files are accepted, that bad ones are refused, and what's said about each mistake.
+- The command: that it hands the two files and the start to the library, all that it prints, and its exit code. So it's only tested that the extra hours *as printed* can be copied into the lab's file, without their weekdays, to rescue the start.
 - That a rescue is the earliest of the cheapest, and which step is named when nothing can rescue a start.
 - That calls finish without a panic. Overflow and indexes are checked at run time wherever they aren't proved safe.
 
-Windows, timetables and rescues are also compared with a model that tries every timetable of a small lab.
+Three slow models are compared with the program on drawn cases:
+
+| Model | What it checks |
+|-|-|
+| src/model.tests | Windows, timetables and rescues, by trying every timetable of a 24-minute lab |
+| src/lab_model.tests | Every minute of a lab's file of up to three days, around changes of the clocks that include half an hour, midnight and a skipped day |
+| src/command_model.tests | The whole output and the exit code of both commands, from such a lab and a protocol of up to three steps |
