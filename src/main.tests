@@ -149,6 +149,21 @@ test "a start that isn't a minute of the calendar is a mistake" with scenarios {
   })
 }
 
+test "a time with an offset that the lab's clock doesn't have is a mistake" with scenarios {
+  reason = "has an offset that the lab's clock doesn't have at that time"
+  with_samples(() => {
+    // By April, Berlin is at +02:00. At +01:00, this downtime would begin an hour late.
+    write_file("winter", sample_lab.replace("04-01T06:00", "04-01T06:00+01:00"))
+    expect run_command("windows protocol winter")
+      == refusal("winter: \"downtime.sequencer[0].from\": {reason}")
+
+    // One is meant as a range of hours, and the clocks skip the other.
+    for start in ["2027-03-22T09:00-17:00", "2027-03-28T02:30+01:00"] {
+      expect run_command("timetable protocol lab {start}") == refusal("the start {reason}")
+    }
+  })
+}
+
 fn with_job(job: Job, scene: fn()) {
   (protocol, lab) = (job.protocol_file(), job.lab.file())
   scenarios.run(main, autostart: false, files: [("protocol", protocol), ("lab", lab)], scene)
