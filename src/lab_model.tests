@@ -46,13 +46,24 @@ fn hours_and_minutes(minutes: Int) -> Text {
   "{(minutes / 60).zero_pad(2)}:{(minutes % 60).zero_pad(2)}"
 }
 
+// How many minutes the clock is ahead of UTC.
+pub fn Place.offset_at(self, minute: Int) -> Int { @offset + @face(minute) - minute }
+
+// Writes what a clock with this offset from UTC would show.
+pub fn Place.write_face(self, minute: Int, offset: Int, separator: Str = "T") -> Text {
+  face = minute - @offset + offset
+  "{@date(face.floor_div(1440))}{separator}{hours_and_minutes(face.floor_mod(1440))}"
+}
+
+pub fn write_offset(offset: Int) -> Text {
+  (if offset < 0 { "-" } else { "+" }) + hours_and_minutes(offset.abs())
+}
+
 // Writes a local time, with its offset if the clock shows it twice.
 pub fn Place.write(self, minute: Int, separator: Str = "T") -> Text {
-  face = @face(minute)
-  local = "{@date(face.floor_div(1440))}{separator}{hours_and_minutes(face.floor_mod(1440))}"
-  if not (@change + @jump <= face < @change) { return local }
-  offset = @offset + face - minute
-  local + (if offset < 0 { "-" } else { "+" }) + hours_and_minutes(offset.abs())
+  local = @write_face(minute, @offset_at(minute), separator)
+  if not (@change + @jump <= @face(minute) < @change) { return local }
+  local + write_offset(@offset_at(minute))
 }
 
 // The same time as the command should print it.

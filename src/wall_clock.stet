@@ -49,6 +49,20 @@ pub fn WallClock.parse(self, text: Str) -> Minute {
     }
   }
 
+  // Unless it's marked as UTC, a time is read as a minute at which the clock shows it, and has any
+  // offset that's written.
+  claim if succeeds
+      and zone.parse_iso8601(text) is some(read)
+      and not text.ends_with("Z")
+      and 0 < read.local_time().date.year < 9999 {
+    @zone.shows(Moment.from_seconds(result * 60), read.local_time())
+      and if read.offset is some(offset) {
+        @zone.offset_at(Moment.from_seconds(result * 60)).seconds == offset
+      } else {
+        true
+      }
+  }
+
   // A bare date is refused, since it might mean either end of that day.
   if not text.has(':') { fail TimeError.malformed }
   parsed = zone.parse_iso8601(text) else fail TimeError.malformed

@@ -1,3 +1,5 @@
+import ./lab_model { Place }
+
 // In 2027, Berlin's clocks go forward at 02:00 on 28 March, and back at 03:00 on 31 October.
 fn berlin() -> WallClock {
   WallClock.in_zone("Europe/Berlin") else panic("no such zone")
@@ -36,4 +38,20 @@ test "a time that's shown reads back as the same minute" {
   expect clock.show(clock.parse("2027-03-22T09:00")) == "Mon 2027-03-22 09:00"
   midnight = clock.parse(each("2027-03-28T00:00", "2027-10-31T00:00"))
   for minute in midnight..midnight + 300 { expect clock.parse(clock.show(minute)[4..]) == minute }
+}
+
+test "a time is read in UTC or with the clock's own offset, and with no other" {
+  place = each(Place.all)
+  clock = WallClock.in_zone(place.zone) else panic("no such zone")
+  for minute in 0..2 * day_minutes by 15 {
+    expect clock.parse("{place.write_face(minute, 0)}Z") == place.since_1970(minute)
+    for offset in -12 * 60..=14 * 60 by 15 {
+      text = place.write_face(minute, offset) + lab_model.write_offset(offset)
+      if offset == place.offset_at(minute) {
+        expect clock.parse(text) == place.since_1970(minute)
+      } else {
+        expect clock.parse(text) fails _
+      }
+    }
+  }
 }
