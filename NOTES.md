@@ -5,6 +5,7 @@
 - **By when must the protocol "still finish"?** The spec gives no deadline. The lab's calendar covers a range of days, and the whole protocol has to lie inside it, since nothing is known of staff or downtime beyond it.
 - **Does a machine run need someone to start or unload it?** The program assumes not. If it does, make that a hands-on step with no wait between it and the run.
 - **Is a night shift worked next to a holiday?** The program takes the safer reading: nobody works at any time on a holiday, and a shift that would begin on one isn't worked at all.
+- **May a time be given by another place's clock?** The program refuses an offset that the lab's clock doesn't have at that time, since a wrong one would move downtime unseen. UTC with a `Z` is accepted. The alternative is to take every offset at its word.
 
 ## Rules that must always hold
 1. No bench work is planned for a minute when nobody is there.

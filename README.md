@@ -55,7 +55,7 @@ It exits with 0 if there's a window or the start works, 1 if not, 2 for a mistak
 | `extra_hours` | Optional. Hours that are already booked, each with `from` and `to`. They count even on a holiday |
 | `downtime` | Every instrument that a step names, with a list of `from` and `to`, which may be empty |
 
-A time is written as `2027-03-22T09:00`. One that the clocks repeat needs its offset, as in `2027-10-31T02:30+01:00`, and one that they skip is refused.
+A time is written as `2027-03-22T09:00`. One that the clocks repeat needs its offset, as in `2027-10-31T02:30+01:00`, and one that they skip is refused. An offset has to be the one that the lab's clock has at that time. For a time in UTC, end it with `Z`.
 
 ## The library
 
@@ -93,9 +93,9 @@ For files that are accepted, these are **proved**:
 - The calendar runs from the midnight that begins `first_day` to the one that ends `last_day`.
 - A minute of it is staffed just when it's in booked extra hours, or is in a shift and not on a holiday. Only shifts and holidays from the eve of `first_day` to `last_day` count, and a shift that begins on a holiday doesn't.
 - An instrument is down for just the minutes of all its entries.
-- Each edge of a shift or a day is the first minute at which the lab's clock shows it, if it ever does. A time that's written with no offset is the only minute at which the clock shows it. Both are proved for the years 1 to 9997.
+- Each edge of a shift or a day is the first minute at which the lab's clock shows it, if it ever does. A time that's written with no offset is the only minute at which the clock shows it. One with an offset is a minute at which the clock shows it and has that offset. These are proved for the years 1 to 9997.
 
-Where an edge falls when the clocks skip it, and the reading of a time that has an offset, are only tested.
+Where an edge falls when the clocks skip it, and the reading of a time that ends in `Z`, are only tested.
 
 ### From minutes to answers
 

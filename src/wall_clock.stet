@@ -13,7 +13,8 @@ pub type ClockTime = Int where 0 <= it <= day_minutes
 pub table TimeError | message: Str {
   malformed         | "must be a date and a time, such as 2027-03-22T09:00"
   skipped           | "doesn't exist, because the clocks go forward over it"
-  ambiguous         | "happens twice, because the clocks go back, so add its offset, such as +01:00"
+  ambiguous         | "happens twice, because the clocks go back, so add its offset, as +HH:MM or -HH:MM"
+  wrong_offset      | "has an offset that the lab's clock doesn't have at that time"
   partial           | "isn't on a whole minute of UTC"
   out_of_range      | "is too near the year 0 or the year 10000"
 }
@@ -37,7 +38,8 @@ fn whole_minute(moment: Moment) -> Minute {
   moment.seconds() / 60
 }
 
-// Reads a local time, or one with an offset. It never guesses which of two moments was meant.
+// Reads a local time, which may have the clock's offset, or a time in UTC that ends with Z. It
+// never guesses which of two moments was meant.
 pub fn WallClock.parse(self, text: Str) -> Minute {
   // A time with no offset is read as the only minute at which the clock shows it.
   claim if succeeds
@@ -67,11 +69,20 @@ pub fn WallClock.parse(self, text: Str) -> Minute {
   if not text.has(':') { fail TimeError.malformed }
   parsed = zone.parse_iso8601(text) else fail TimeError.malformed
   if parsed.extra_nanos != 0 { fail TimeError.partial }  // A Moment would round some of these away.
-  match parsed.moment_in(@zone) {
-    :unique(moment) => whole_minute(moment)
+  moment = match parsed.moment_in(@zone) {
+    :unique(only) => only
     :ambiguous(_, _) => fail TimeError.ambiguous
     :skipped(_, _) => fail TimeError.skipped
   }
+
+  // Another season's offset, or another place's, would move downtime without anyone seeing it.
+  if parsed.offset is some(offset)
+      and not text.ends_with("Z")
+      and offset != @zone.offset_at(moment).seconds {
+    fail TimeError.wrong_offset
+  }
+
+  whole_minute(moment)
 }
 
 // Returns the first minute at which the clock has reached this time on this date. A shift's edge
