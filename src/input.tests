@@ -65,7 +65,7 @@ test "a mistake in a protocol is named with its place" {
 test "a mistake in a lab is named with its place" {
   expect lab_error("UTC", "Mars").starts_with(`"time_zone": must be the name of a zone`)
   expect lab_error(`"1970-01-01",`, `"1970-01-03",`) == `"last_day": is before first_day`
-  expect lab_error("24:00", each("24:01", "5pm", "17:00:30"))
+  expect lab_error("24:00", each("24:01", "5pm", "17:00:30", "17:00:00.0001"))
     == `"staff_hours[0].to": must be a time from 00:00 to 24:00`
   expect lab_error("24:00", "09:00").starts_with(`"staff_hours[0]": begins as it ends`)
   expect lab_error(`"09:00"`, `"24:00"`) == `"staff_hours[0].from": must be before 24:00`
