@@ -77,6 +77,13 @@ test "a mistake in a lab is named with its place" {
     == "a day of the calendar is too near the year 0 or the year 10000"
 }
 
+test "every time in a lab's file is refused if any digit puts it past a minute" {
+  clock_time = each(`"09:00`, "T08:30", "T09:00", "T01:00", "T02:00")
+  zeros = "0".repeat(each(0..=20))
+  expect lab_error(clock_time, "{clock_time}:00.{zeros}1") != "accepted"
+  expect lab_error(clock_time, clock_time + each(":00", ":00.000", ":00.000000000")) == "accepted"
+}
+
 test "a damaged protocol is read or refused, and never panics" (position: u16, byte: u8) {
   var bytes = copy protocol_text.bytes
   bytes[Int(position) % bytes.size] = byte
