@@ -163,7 +163,12 @@ fn read_clock_time(text: Str, place: Str) -> ClockTime {
   claim if succeeds { spells_clock_time(text, result) }
 
   if text == "24:00" { return day_minutes }
-  if TimeOfDay.parse(text) is some(shown) and shown.second == 0 and shown.ms == 0 {
+
+  // The parser drops what's finer than a millisecond, so the text after HH:MM is looked at too.
+  if TimeOfDay.parse(text) is some(shown)
+      and shown.second == 0
+      and shown.ms == 0
+      and not text.bytes[5..].any(byte => byte is '1'..='9') {
     return shown.hour * 60 + shown.minute
   }
 
