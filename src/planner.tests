@@ -66,3 +66,15 @@ test "each step is as early as in any valid timetable" (world: World) {
     }
   }
 }
+
+test "an instrument may have been down for ever" {
+  lab = Lab {
+    start: 0,
+    end: 1440,
+    staffed: TimeSet.of([]),
+    downtime: Map.of_pairs([("cycler", TimeSet.of([Span { start: Int.min_value(), end: 600 }]))]),
+  }
+
+  run = Step { name: "Run", minutes: 60, is_hands_on: false, instrument: "cycler" }
+  expect Planner([run], lab).windows().spans == [Span { start: 600, end: 1381 }]
+}
