@@ -74,3 +74,30 @@ test "once the extra hours are booked, the planner gives the same timetable" (
   booked = Lab { ..lab, staffed: lab.staffed.union(rescue.extra_hours) }
   expect Planner(world.protocol(), booked).timetable(start) == rescue.starts
 }
+
+// An answer has to come, wherever in their types the spans, the calendar and the lengths are.
+test "nothing outside the calendar changes an answer" (
+  drawn: List<Step>,
+  ends: (Minute, Minute),
+  staffed: List<Span>,
+  down: List<Span>,
+  start: Minute,
+) {
+  period = span(min(ends.0, ends.1), max(ends.0, ends.1))
+  var steps = drawn.map(step => Step { ..step, instrument: step.instrument.map(_ => "cycler") })
+  steps.push(Step { name: "Run", minutes: 2, is_hands_on: true, instrument: "cycler" })
+  outside = TimeSet.of([span(Int.min_value(), period.start), span(period.end, Int.max_value())])
+  (staff, downtime) = (TimeSet.of(staffed), TimeSet.of(down))
+  bare = Planner(steps, cycler_lab(period, staff.without(outside), downtime.without(outside)))
+  full = Planner(steps, cycler_lab(period, staff.union(outside), downtime.union(outside)))
+
+  expect full.windows() == bare.windows()
+  for minute in [start, period.start] {
+    expect full.timetable(minute) == bare.timetable(minute)
+    expect find(full, minute) == find(bare, minute)
+  }
+}
+
+fn cycler_lab(period: Span, staffed: TimeSet, down: TimeSet) -> Lab {
+  Lab { start: period.start, end: period.end, staffed, downtime: Map.of_pairs([("cycler", down)]) }
+}
