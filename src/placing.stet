@@ -8,7 +8,9 @@ pub fn open_starts(lab: Lab, step: Step) -> TimeSet {
 
   inside = Span { start: lab.start, end: lab.end - step.minutes + 1 }
   if step.instrument is some(name) and lab.downtime.get(name) is some(down) {
-    return down.leading_up(0, step.minutes - 1).gaps_in(inside)
+    // Downtime may reach any Int, so only its part in the calendar is safe to shift.
+    in_calendar = TimeSet.of([lab.period()]).intersection(down)
+    return in_calendar.leading_up(0, step.minutes - 1).gaps_in(inside)
   }
 
   TimeSet.of([inside])
