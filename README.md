@@ -4,7 +4,7 @@ Finds when a multi-day lab protocol can begin, so that hands-on steps land in st
 
 ## Running it
 
-    stet build -o tmp/seqwin
+    stet build src/seqwin/main.stet -o tmp/seqwin
     tmp/seqwin windows samples/protocol.json samples/lab.json
     tmp/seqwin timetable samples/protocol.json samples/lab.json 2027-03-23T15:00
 
@@ -59,13 +59,10 @@ A time is written as `2027-03-22T09:00`. One that the clocks repeat needs its of
 
 ## The library
 
-Only src/main.stet does any input or output. The core counts minutes since 1970 in UTC. This example is a file in src/:
+seqwin.stet has all that a caller can use. The library does no input or output, and counts minutes since 1970 in UTC. To use it in another project, run `stet add DIR lab/seqwin` there, where DIR is this folder.
 
 ```stet
-import ./planner { Planner }
-import ./protocol { Lab, Step, Wait }
-import ./rescue
-import ./time_set { Span, TimeSet }
+import lab/seqwin { Lab, Planner, Span, Step, TimeSet, Wait, find_rescue }
 
 test "one day, staffed from 09:00 to 17:00" {
   lab = Lab { start: 0, end: 1440, staffed: TimeSet.of([Span { start: 540, end: 1020 }]) }
@@ -75,11 +72,11 @@ test "one day, staffed from 09:00 to 17:00" {
 
   expect plan.windows().spans == [Span { start: 540, end: 811 }]  // A span leaves out its end.
   expect plan.timetable(600) == [600, 690]
-  expect rescue.find(plan, 830) is :rescued(found) and found.minutes == 20
+  expect find_rescue(plan, 830) is :rescued(found) and found.minutes == 20
 }
 ```
 
-`calendar` builds a Lab from shifts and holidays, `wall_clock` converts local times, and `input` reads the two files.
+A `Calendar` builds a Lab from shifts and holidays, a `WallClock` converts local times, and `read_protocol` and `read_lab` read the two files. The command, in src/seqwin/, uses the library as any caller would.
 
 ## What's proved, and what's tested
 
@@ -124,4 +121,4 @@ Three slow models are compared with the program on drawn cases:
 |-|-|
 | src/model.tests | Windows, timetables and rescues, by trying every timetable of a 24-minute lab |
 | src/lab_model.tests | Every minute of a lab's file of up to three days, around changes of the clocks that include half an hour, midnight and a skipped day |
-| src/command_model.tests | The whole output and the exit code of both commands, from such a lab and a protocol of up to three steps |
+| src/seqwin/command_model.tests | The whole output and the exit code of both commands, from such a lab and a protocol of up to three steps |

@@ -108,7 +108,7 @@ fn Shift.on(self, day: Date, clock: WallClock) -> Span {
   Span { start: clock.first_reaching(day, @from), end: clock.first_reaching(last_day, @to) }
 }
 
-pub fn Calendar.lab(self, clock: WallClock) -> Lab {
+pub fn Calendar.lab(self, clock: WallClock) -> Lab fails TimeError {
   claim if succeeds { @describes(clock, result) }
 
   (start, end) = (whole_day(@first_day, clock).start, whole_day(@last_day, clock).end)

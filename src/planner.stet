@@ -59,7 +59,7 @@ fn starts_before(lab: Lab, step: Step, next_starts: TimeSet) -> TimeSet {
   placing.usable_starts(lab, step).intersection(next_starts.leading_up(least, most))
 }
 
-pub fn Planner.new(take steps: List<Step>, take lab: Lab) -> Planner {
+pub fn Planner.new(take steps: List<Step>, take lab: Lab) -> Planner fails ProtocolError {
   claim if succeeds { result.steps == steps and identical(result.lab, lab) }
 
   // An instrument that the lab doesn't list is never let through, and a sound protocol always is.

@@ -127,7 +127,7 @@ pub fn TimeSet.intersection(self, other: TimeSet) -> TimeSet {
 }
 
 // Returns the minutes that come from `least` to `most` minutes before one that's in the set.
-pub fn TimeSet.leading_up(self, least: Int, most: Int) -> TimeSet {
+internal fn TimeSet.leading_up(self, least: Int, most: Int) -> TimeSet {
   require least <= most
   claim every minute: Int {
     result.has(minute) == any later in minute + least..minute + most + 1 { @has(later) }

@@ -40,7 +40,7 @@ fn whole_minute(moment: Moment) -> Minute {
 
 // Reads a local time, which may have the clock's offset, or a time in UTC that ends with Z. It
 // never guesses which of two moments was meant.
-pub fn WallClock.parse(self, text: Str) -> Minute {
+pub fn WallClock.parse(self, text: Str) -> Minute fails TimeError {
   // A time with no offset is read as the only minute at which the clock shows it.
   claim if succeeds
       and zone.parse_iso8601(text) is some(read)
@@ -87,7 +87,7 @@ pub fn WallClock.parse(self, text: Str) -> Minute {
 
 // Returns the first minute at which the clock has reached this time on this date. A shift's edge
 // has to fall somewhere on every day, and this way shifts that meet on the clock always meet.
-pub fn WallClock.first_reaching(self, date: Date, clock_time: ClockTime) -> Minute {
+pub fn WallClock.first_reaching(self, date: Date, clock_time: ClockTime) -> Minute fails TimeError {
   // If the clock ever shows that time, this is the first minute at which it does.
   claim if succeeds and 0 < date.year < 9998 {
     every minute: Minute {

@@ -2,6 +2,11 @@
 # Runs the built program, $PROGRAM, on 100 steps and a calendar of ten years.
 set -eu
 
+# A package's scripts start in the project's folder.
+work=$(mktemp -d)
+trap 'rm -rf "$work"' EXIT
+cd "$work"
+
 # Runs the program, saves what it prints in the file out, and checks its exit code.
 expect_exit() {
   expected_code=$1

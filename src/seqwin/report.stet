@@ -1,10 +1,7 @@
 // Words the library's answers for a lab manager.
 import printf
+import seqwin { Rescue, Step, TimeSet, WallClock, day_minutes }
 import unicode
-import ./protocol { Step }
-import ./rescue { Rescue }
-import ./time_set { TimeSet }
-import ./wall_clock { WallClock, day_minutes }
 
 pub fn windows(starts: TimeSet, clock: WallClock) -> Text {
   if starts.spans.is_empty() {

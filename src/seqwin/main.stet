@@ -2,12 +2,9 @@
 // in its input, and with 3 if its output was lost.
 import cli
 import io
+import seqwin { Planner, ProtocolError, WallClock }
 import system
-import ./input
-import ./planner { Planner, ProtocolError }
 import ./report
-import ./rescue
-import ./wall_clock { WallClock }
 
 // Finds when a lab protocol can start.
 type Command =
@@ -38,8 +35,8 @@ fn explain(error: ProtocolError) -> Text {
 
 fn load(protocol_file: cli.File, lab_file: cli.File) -> (Planner, WallClock) {
   (protocol_bytes, lab_bytes) = (read_file(protocol_file), read_file(lab_file))
-  steps = input.read_protocol(protocol_bytes) catch e { fail mistake_in(protocol_file, e.message) }
-  (lab, clock) = input.read_lab(lab_bytes) catch e { fail mistake_in(lab_file, e.message) }
+  steps = seqwin.read_protocol(protocol_bytes) catch e { fail mistake_in(protocol_file, e.message) }
+  (lab, clock) = seqwin.read_lab(lab_bytes) catch e { fail mistake_in(lab_file, e.message) }
   loaded = Planner(steps, lab) catch e { fail mistake_in(protocol_file, explain(e)) }
   (loaded, clock)
 }
@@ -63,7 +60,7 @@ fn plan_start(plan: Planner, start: Int, clock: WallClock) -> Answer {
     return Answer { text: report.timetable(plan.steps, starts, clock), is_workable: true }
   }
 
-  verdict = match rescue.find(plan, start) {
+  verdict = match seqwin.find_rescue(plan, start) {
     :rescued(found) => report.rescued(plan.steps, found, clock)
     :blocked(at) => report.blocked(plan.steps[at], at)
   }

@@ -2,8 +2,8 @@
 // every minute, working back from the last, and shares no logic with the program.
 import unicode
 import server/scenarios { CommandResult }
-import ./lab_model { Day, DrawnLab, Time }
-import ./model { Machine }
+import ../lab_model { Day, DrawnLab, Time }
+import ../model { Machine }
 
 // It lasts a minute more than `more`. With no `slack`, the wait after it is unlimited.
 pub data DrawnStep {

@@ -1,10 +1,10 @@
 // These tests run the real main on a simulated machine.
 import server/scenarios { CommandResult, run_command, write_file }
 import ./command_model { Job }
-import ./lab_model
+import ../lab_model
 
-const sample_protocol: Str = embed "../samples/protocol.json"
-const sample_lab: Str = embed "../samples/lab.json"
+const sample_protocol: Str = embed "../../samples/protocol.json"
+const sample_lab: Str = embed "../../samples/lab.json"
 
 fn with_samples(scene: fn()) {
   scenarios.run(
