@@ -62,6 +62,13 @@ test "a mistake in a protocol is named with its place" {
   expect protocol_error("instrument", "instrumnet").contains("instrumnet")
 }
 
+test "nothing is assumed for a field that's left out" {
+  expect protocol_error(each(`, "hands_on": true`, `, "takes": "2h"`, `"shortest": "5m", `), "")
+    .ends_with("is needed")
+  expect lab_error(each(`"time_zone": "UTC", `, `"days": ["thu", "fri"], `), "")
+    .ends_with("is needed")
+}
+
 test "a mistake in a lab is named with its place" {
   expect lab_error("UTC", "Mars").starts_with(`"time_zone": must be the name of a zone`)
   expect lab_error(`"1970-01-01",`, `"1970-01-03",`) == `"last_day": is before first_day`

@@ -22,7 +22,11 @@ pub table TimeError | message: Str {
 pub type WallClock { zone: Zone }
 
 // Takes an IANA name, such as Europe/Berlin.
-pub fn WallClock.in_zone(name: Str) -> WallClock? { WallClock { zone: try tzdata.load(name) } }
+pub fn WallClock.in_zone(name: Str) -> WallClock? {
+  claim if result is some(clock) { identical(tzdata.load(name), some(clock.zone)) }
+
+  WallClock { zone: try tzdata.load(name) }
+}
 
 // Whether the clock shows this time on this date at this minute. It goes by the zone's offset
 // alone.

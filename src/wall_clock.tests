@@ -55,3 +55,28 @@ test "a time is read in UTC or with the clock's own offset, and with no other" {
     }
   }
 }
+
+test "in every zone, an edge that the clocks skip falls as they jump" {
+  (first, last) = (Moment.from_seconds(4 * 366 * 86_400), Moment.from_seconds(70 * 366 * 86_400))
+  var jumps = 0
+  for name in tzdata.names() {
+    clock = WallClock.in_zone(name) else panic("no such zone")
+    var moment = first
+    while clock.zone.next_change(moment) is some(change) and change < last {
+      (before, after) = (clock.zone.offset_at(moment), clock.zone.offset_at(change))
+      moment = change
+      if after.seconds <= before.seconds { continue }
+
+      // These are the first and the last minute that the clock's face leaves out.
+      jump = change.seconds() / 60
+      for face in [jump + before.seconds / 60, jump + after.seconds / 60 - 1] {
+        day = date("1970-01-01").plus_days(face / day_minutes) else panic("not a date")
+        expect clock.first_reaching(day, face % day_minutes) == jump
+      }
+
+      jumps += 1
+    }
+  }
+
+  expect jumps > 10_000
+}
