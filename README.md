@@ -32,6 +32,8 @@ The second asks for a start that's outside them:
 
 It exits with 0 if there's a window or the start works, 1 if not, 2 for a mistake in the input, and 3 if its output was lost.
 
+A rescue of 20 steps in a one-year calendar takes a fraction of a second. Its memory grows with the calendar's length, and with the square of the number of steps if an unlimited wait comes before many tight ones. For 100 such steps, it's about 230 MB a year, so keep the calendar to the days that matter.
+
 ## The files
 
 [A protocol](samples/protocol.json) lists its `steps` in order. Each runs without a break.
@@ -42,7 +44,7 @@ It exits with 0 if there's a window or the start works, 1 if not, 2 for a mistak
 | `takes` | A length in whole minutes, such as `45m`, `1h30m` or `2d`. A day is 24 real hours |
 | `hands_on` | `true` if it must lie wholly within staffed hours |
 | `instrument` | Optional. The step never crosses this instrument's downtime |
-| `wait` | The `shortest` and `longest` time from its end to the next step. `longest` may be `"unlimited"`. With no `wait`, the next step follows at once. The last step can't have one |
+| `wait` | The `shortest` and `longest` time from its end to the next step. `longest` may be `"unlimited"`. With no `wait`, the next step follows at once. The last step can't have one that's more than `0m` |
 
 [A lab](samples/lab.json) gives its times by the local clock.
 
@@ -99,7 +101,7 @@ Where an edge falls when the clocks skip it, and the reading of a time that ends
 A timetable is *valid* if it lies inside the calendar, its hands-on steps are wholly staffed, no step crosses its instrument's downtime, and every wait is within its limits (src/protocol.stet). These are **proved**:
 
 - A valid timetable meets no downtime that the file lists, and has no bench work on a holiday outside booked hours.
-- The planner refuses steps just when there are none, the last has a wait, or one names an instrument that the lab doesn't list.
+- The planner refuses steps just when there are none, the last has a wait that allows more than 0m, or one names an instrument that the lab doesn't list.
 - The windows have every start that has a valid timetable, and no other.
 - The timetable is valid and begins at the chosen start, and no valid one from that start has any step sooner.
 - A rescue's timetable begins at the chosen start and keeps every rule but staffing. Its extra hours are exactly the hands-on minutes that have no staff, and its total is their length.
@@ -112,6 +114,7 @@ The proofs stop at the library's answers, which are in minutes.
 
 - That good files are accepted, that bad ones are refused, and what's said about each mistake.
 - The command: that it hands the two files and the start to the library, all that it prints, and its exit code. So it's only tested that the extra hours *as printed* can be copied into the lab's file, without their weekdays, to rescue the start.
+- That the three functions in seqwin.stet pass their calls straight on to the proved ones.
 - That a rescue is the earliest of the cheapest, and which step is named when nothing can rescue a start.
 - That calls finish without a panic. Overflow and indexes are checked at run time wherever they aren't proved safe.
 
